@@ -1,9 +1,118 @@
-// Joins two live streams by key and time.
+// Joins two live streams by key and time, such as orders and their payments.
+//
+// Give a Join each item as it arrives, and each stream's promises that nothing older will follow.
+// Every such call returns the answers that have just become certain. The join never reads a clock
+// or waits, so only a promise tells it that time has moved on.
 
 pub module
 
+import ./core/all_pairs
 import ./core/gap
-import ./core/promise
+import ./core/items
+import ./core/promise { has_passed, stronger }
+import ./core/state { State }
 
+// How far a right item's time may be from its left partner's, with both limits included. Use
+// `Gap.within`, `Gap.right_after` or `Gap.right_before`, or write `Gap { least: -1s, most: 10m }`.
 pub type Gap = gap.Gap
+
+// An item's `key`, `time` and `value`, as they were added.
+pub type Item<K, V> = items.Item<K, V>
+
+// A final answer: `:pair(left, right)`, `:unmatched_left(left)` or `:unmatched_right(right)`.
+pub type Outcome<K, L, R> = items.Outcome<K, L, R>
+
+// What a stream has promised: `:nothing_yet`, `:nothing_before(time)` or `:ended`.
 pub type Promise = promise.Promise
+
+// An item broke its stream's promise. It was refused, since its partners may be gone already, and
+// the join is unchanged.
+pub data Late { time: Moment, promise: Promise }
+
+Late is Shown {
+  fn text(self) -> Text {
+    if @promise is :nothing_before(earliest) {
+      "an item from {@time} came after its stream had promised nothing before {earliest}"
+    } else {
+      "an item from {@time} came after its stream had ended"
+    }
+  }
+}
+
+// A join of a left stream of L with a right stream of R, by keys of type K.
+pub type Join<K: Key + Ordered + Copy + Owned, L: Copy + Owned, R: Copy + Owned> {
+  state: State<K, L, R>,
+}
+
+// Returns a join that pairs each left item with every right item that has its key and is within
+// the gap.
+pub fn Join.all_pairs(gap: Gap) -> Join<K, L, R> { Join { state: State.new(gap) } }
+
+// Adds an item of the left stream, and returns the answers that this makes certain.
+pub fn Join.add_left(edit self, take key: K, time: Moment, take value: L) -> List<Outcome<K, L, R>>
+    fails Late {
+  refuse_if_late(time, @state.left_promise)
+  var out = List<Outcome<K, L, R>>()
+  all_pairs.add_left(edit @state, Item { key, time, value }, edit out)
+  @settle(out)
+}
+
+// Adds an item of the right stream, and returns the answers that this makes certain.
+pub fn Join.add_right(edit self, take key: K, time: Moment, take value: R) -> List<Outcome<K, L, R>>
+    fails Late {
+  refuse_if_late(time, @state.right_promise)
+  var out = List<Outcome<K, L, R>>()
+  all_pairs.add_right(edit @state, Item { key, time, value }, edit out)
+  @settle(out)
+}
+
+// Promises that no more left items will be older than `earliest`, whatever their key, and returns
+// the answers that this makes certain. A promise that's weaker than an earlier one does nothing.
+pub fn Join.promise_left(edit self, earliest: Moment) -> List<Outcome<K, L, R>> {
+  @state.left_promise = stronger(@state.left_promise, :nothing_before(earliest))
+  @settle([])
+}
+
+// Makes the same promise as `promise_left`, for the right stream.
+pub fn Join.promise_right(edit self, earliest: Moment) -> List<Outcome<K, L, R>> {
+  @state.right_promise = stronger(@state.right_promise, :nothing_before(earliest))
+  @settle([])
+}
+
+// Promises that there are no more left items, and returns the answers that this makes certain.
+pub fn Join.end_left(edit self) -> List<Outcome<K, L, R>> {
+  @state.left_promise = :ended
+  @settle([])
+}
+
+// Promises that there are no more right items, and returns the answers that this makes certain.
+pub fn Join.end_right(edit self) -> List<Outcome<K, L, R>> {
+  @state.right_promise = :ended
+  @settle([])
+}
+
+// Ends both streams, and returns all the answers that are still owed.
+pub fn Join.finish(edit self) -> List<Outcome<K, L, R>> { @end_left() + @end_right() }
+
+// The strongest promise that the left stream has made.
+pub fn Join.left_promise(self) -> Promise { @state.left_promise }
+
+// The strongest promise that the right stream has made.
+pub fn Join.right_promise(self) -> Promise { @state.right_promise }
+
+// How many left items are held. If this keeps growing, the right stream's promises have stalled.
+pub fn Join.held_left(self) -> Size { @state.lefts.held.size }
+
+// How many right items are held.
+pub fn Join.held_right(self) -> Size { @state.rights.held.size }
+
+fn refuse_if_late(time: Moment, promise: Promise) fails Late {
+  if has_passed(promise, time.micros()) { fail Late { time, promise } }
+}
+
+// Every change ends with this, so that nothing is left waiting that could be answered or dropped.
+fn Join.settle(edit self, take found: List<Outcome<K, L, R>>) -> List<Outcome<K, L, R>> {
+  var out = found
+  all_pairs.settle(edit @state, edit out)
+  out
+}
