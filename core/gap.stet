@@ -10,6 +10,23 @@ pub data Span { first: Micros, last: Micros }
 
 pub fn Span.has(self, time: Int) -> Bool { @first <= time <= @last }
 
+pub const all_time = Span { first: -(1 << 61), last: 1 << 61 }
+
+// The part of the span that's before a time.
+pub fn Span.before(self, time: Moment) -> Span {
+  Span { first: @first, last: min(@last, time.micros() - 1) }
+}
+
+// The part of the span that's at or after a time.
+pub fn Span.starting(self, time: Moment) -> Span {
+  Span { first: max(@first, time.micros()), last: @last }
+}
+
+// The part of the span that's after a time.
+pub fn Span.after(self, time: Moment) -> Span {
+  Span { first: max(@first, time.micros() + 1), last: @last }
+}
+
 // The least and the most that a right item's time minus its left partner's may be.
 pub data Gap { least: Duration, most: Duration } where least <= most
 

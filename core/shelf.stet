@@ -50,6 +50,21 @@ pub fn Shelf.mark_matched(edit self, id: Id) {
   @held[id].is_matched = true
 }
 
+pub fn Shelf.set_deadline(edit self, id: Id, deadline: Micros?) {
+  require @held.has(id)
+
+  previous = replace(edit @held[id].deadline, deadline)
+  if previous == deadline { return }
+  if previous is some(time) { _ = @by_deadline.remove((time, id)) }
+  if deadline is some(time) { _ = @by_deadline.put((time, id), ()) }
+}
+
+pub fn Shelf.time_of(self, id: Id) -> Moment {
+  require @held.has(id)
+
+  @held[id].item.time
+}
+
 // Returns the item with the earliest deadline, if the other stream's promise has passed that.
 pub fn Shelf.next_due(self, other: Promise) -> Id? {
   (deadline, id) = (try @by_deadline.first()).key
@@ -59,6 +74,18 @@ pub fn Shelf.next_due(self, other: Promise) -> Id? {
 // Returns the items that have this key and a time in the span, earliest first.
 pub fn Shelf.all_in(self, key: K, span: Span) -> List<Id> {
   @range(key, span).map((place, _) => place.2)
+}
+
+// Returns the earliest item that has this key and a time in the span.
+pub fn Shelf.first_in(self, key: K, span: Span) -> Id? {
+  var places = @range(key, span)
+  (try places.next()).key.2
+}
+
+// Returns the latest item that has this key and a time in the span.
+pub fn Shelf.last_in(self, key: K, span: Span) -> Id? {
+  var places = @range(key, span).descending()
+  (try places.next()).key.2
 }
 
 fn Shelf.range(self, key: K, span: Span) -> sorted.Iter<(K, Int, Id), ()> {

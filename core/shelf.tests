@@ -22,6 +22,24 @@ test "an item is due only once the promise is beyond its deadline" {
   expect shelf.next_due(:nothing_before(at(5))) == sooner
 }
 
+test "the first and last in a span don't stray into other keys" {
+  var shelf = Shelf<Text, ()>.new()
+  ids = [("b", 7), ("b", 3), ("a", 5), ("c", 5)].map(((key, time)) => shelf.add(entry(key, time)))
+  expect shelf.first_in("b", Span { first: 0, last: 9 }) == ids[1]
+  expect shelf.last_in("b", Span { first: 0, last: 9 }) == ids[0]
+  expect shelf.first_in("b", Span { first: 8, last: 9 }) is none
+  expect shelf.last_in("b", Span { first: 0, last: 2 }) is none
+}
+
+test "a new deadline replaces the old one" {
+  var shelf = Shelf<Text, ()>.new()
+  id = shelf.add(entry("a", 0, deadline: 4))
+  shelf.set_deadline(id, 9)
+  expect shelf.next_due(:nothing_before(at(9))) is none and shelf.next_due(:ended) == id
+  shelf.set_deadline(id, none)
+  expect shelf.next_due(:ended) is none
+}
+
 test "an item with no deadline is never due" {
   var shelf = Shelf<Text, ()>.new()
   _ = shelf.add(entry("a", 0))
