@@ -9,6 +9,7 @@ pub module
 import ./core/all_pairs
 import ./core/gap
 import ./core/items
+import ./core/nearest
 import ./core/promise { has_passed, stronger }
 import ./core/state { State }
 
@@ -39,21 +40,48 @@ Late is Shown {
   }
 }
 
+// A nearest join keeps the function that breaks a tie between two right items with the same time.
+type Kind<R> = all_pairs | nearest(fn(R, R) -> Bool)
+
 // A join of a left stream of L with a right stream of R, by keys of type K.
 pub type Join<K: Key + Ordered + Copy + Owned, L: Copy + Owned, R: Copy + Owned> {
+  kind: Kind<R>,
   state: State<K, L, R>,
 }
 
 // Returns a join that pairs each left item with every right item that has its key and is within
 // the gap.
-pub fn Join.all_pairs(gap: Gap) -> Join<K, L, R> { Join { state: State.new(gap) } }
+pub fn Join.all_pairs(gap: Gap) -> Join<K, L, R> {
+  Join { kind: :all_pairs, state: State.new(gap) }
+}
+
+// Returns a join that pairs each left item with only the nearest right item that has its key and is
+// within the gap. A tie goes to the earlier one, and then to the one with the lesser value. Several
+// left items may choose the same right item, and one that none chooses is unmatched.
+pub fn Join.nearest<K: Key + Ordered + Copy + Owned, L: Copy + Owned, R: Ordered + Copy + Owned>(
+  gap: Gap,
+) -> Join<K, L, R> {
+  Join.nearest_by(gap, is_less)
+}
+
+// Like `nearest`, but `precedes(a, b)` says whether a wins over b when they have the same time. It
+// has to be an order, as `<` is. Where it prefers neither, the first to arrive wins, so compare
+// something unique, such as an id, if the results mustn't depend on the order of arrival.
+pub fn Join.nearest_by(gap: Gap, take precedes: fn(R, R) -> Bool) -> Join<K, L, R> {
+  Join { kind: :nearest(precedes), state: State.new(gap) }
+}
 
 // Adds an item of the left stream, and returns the answers that this makes certain.
 pub fn Join.add_left(edit self, take key: K, time: Moment, take value: L) -> List<Outcome<K, L, R>>
     fails Late {
   refuse_if_late(time, @state.left_promise)
   var out = List<Outcome<K, L, R>>()
-  all_pairs.add_left(edit @state, Item { key, time, value }, edit out)
+  item = Item { key, time, value }
+  match @kind {
+    :all_pairs => all_pairs.add_left(edit @state, item, edit out)
+    :nearest(_) => nearest.add_left(edit @state, item)
+  }
+
   @settle(out)
 }
 
@@ -62,7 +90,12 @@ pub fn Join.add_right(edit self, take key: K, time: Moment, take value: R) -> Li
     fails Late {
   refuse_if_late(time, @state.right_promise)
   var out = List<Outcome<K, L, R>>()
-  all_pairs.add_right(edit @state, Item { key, time, value }, edit out)
+  item = Item { key, time, value }
+  match @kind {
+    :all_pairs => all_pairs.add_right(edit @state, item, edit out)
+    :nearest(precedes) => nearest.add_right(edit @state, item, precedes, edit out)
+  }
+
   @settle(out)
 }
 
@@ -106,6 +139,8 @@ pub fn Join.held_left(self) -> Size { @state.lefts.held.size }
 // How many right items are held.
 pub fn Join.held_right(self) -> Size { @state.rights.held.size }
 
+fn is_less<R: Ordered>(a: R, b: R) -> Bool { a < b }
+
 fn refuse_if_late(time: Moment, promise: Promise) fails Late {
   if has_passed(promise, time.micros()) { fail Late { time, promise } }
 }
@@ -113,6 +148,10 @@ fn refuse_if_late(time: Moment, promise: Promise) fails Late {
 // Every change ends with this, so that nothing is left waiting that could be answered or dropped.
 fn Join.settle(edit self, take found: List<Outcome<K, L, R>>) -> List<Outcome<K, L, R>> {
   var out = found
-  all_pairs.settle(edit @state, edit out)
+  match @kind {
+    :all_pairs => all_pairs.settle(edit @state, edit out)
+    :nearest(_) => nearest.settle(edit @state, edit out)
+  }
+
   out
 }

@@ -1,0 +1,61 @@
+import gapjoin { Gap, Join }
+import ./helpers { Names, at, brief }
+
+test "a partner is given only once no nearer one can come" {
+  var join = Names.nearest(Gap.within(60s))
+  expect brief(join.add_left("k", at(100), "a")) == ""
+  expect brief(join.add_right("k", at(90), "x")) == ""
+  expect brief(join.promise_right(at(110) - 1us)) == ""
+  expect brief(join.promise_right(at(110))) == "a+x"
+}
+
+test "a nearer partner takes over, and the first is unmatched once no other left item can come" {
+  var join = Names.nearest(Gap.within(60s))
+  _ = join.add_left("k", at(100), "a")
+  _ = join.add_right("k", at(90), "x")
+  expect brief(join.end_left()) == ""
+  expect brief(join.add_right("k", at(103), "y")) == "+x"
+  expect brief(join.promise_right(at(103))) == ""
+  expect brief(join.promise_right(at(103) + 1us)) == "a+y"
+  expect join.held_left() == 0 and join.held_right() == 0
+}
+
+test "a tie goes to the earlier item and then the lesser value, in any order of arrival" {
+  var rights = [(95, "x"), (95, "y"), (105, "w")]
+  rights.swap(0, each(0..3))
+  rights.swap(1, each(1..3))
+  var join = Names.nearest(Gap.within(60s))
+  var outcomes = join.add_left("k", at(100), "a")
+  for (time, name) in rights { outcomes += join.add_right("k", at(time), name) }
+  expect brief(outcomes + join.finish()) == "+y +w a+x"
+}
+
+test "several left items may choose the same partner" {
+  var join = Names.nearest(Gap.within(5s))
+  _ = join.add_right("k", at(10), "x")
+  for (time, name) in [(8, "a"), (12, "b"), (16, "c")] { _ = join.add_left("k", at(time), name) }
+  expect brief(join.finish()) == "a+x b+x c+"
+}
+
+test "a right item that's been superseded is dropped long before the gap runs out" {
+  var join = Names.nearest(Gap.right_before(24h))
+  _ = join.add_right("k", at(10), "x")
+  _ = join.add_right("k", at(20), "y")
+  expect brief(join.promise_left(at(20) - 1us)) == ""
+  expect brief(join.promise_left(at(20))) == "+x"
+  expect join.held_right() == 1
+}
+
+data Reading { celsius: F64, is_calibrated: Bool }
+
+fn is_more_trusted(a: Reading, b: Reading) -> Bool { a.is_calibrated and not b.is_calibrated }
+
+test "the caller's comparison breaks a tie, and after that the first to arrive wins" {
+  var join = Join<Int, (), Reading>.nearest_by(Gap.within(5s), is_more_trusted)
+  for (celsius, is_calibrated) in [(19.0, false), (21.5, true), (20.0, true)] {
+    _ = join.add_right(1, at(10), Reading { celsius, is_calibrated })
+  }
+
+  _ = join.add_left(1, at(10), ())
+  expect join.finish() is [:pair(_, right)] and right.value.celsius == 21.5
+}
