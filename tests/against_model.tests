@@ -1,6 +1,6 @@
 import gapjoin { Gap, Item, Join, Late, Outcome }
 import random
-import ./model { Answer, Event, Model }
+import ./model { Answer, Event, Kind, Model }
 
 type Side = left | right
 
@@ -9,9 +9,14 @@ type Trial { join: Join<Int, Int, Int>, model: Model, answers: List<Answer> = []
 
 fn at(micros: Int) -> Moment { Moment.epoch() + micros * 1us }
 
-fn Trial.new(least: Int, most: Int) -> Trial {
+fn Trial.new(kind: Kind, least: Int, most: Int) -> Trial {
   gap = Gap { least: least * 1us, most: most * 1us }
-  Trial { join: Join.all_pairs(gap), model: Model { least, most } }
+  join: Join<Int, Int, Int> = match kind {
+    :all_pairs => Join.all_pairs(gap)
+    :nearest => Join.nearest(gap)
+  }
+
+  Trial { join, model: Model { kind, least, most } }
 }
 
 fn Trial.add(edit self, side: Side, event: Event) {
@@ -86,8 +91,8 @@ type SmallTime = Int where -4 <= it <= 12
 type Offset = Int where -8 <= it <= 8
 type Step = add(Side, SmallKey, SmallTime) | promise(Side, SmallTime) | end(Side)
 
-test "any calls agree with the model" (a: Offset, b: Offset, steps: List<Step>) {
-  var trial = Trial(min(a, b), max(a, b))
+test "any calls agree with the model" (kind: Kind, a: Offset, b: Offset, steps: List<Step>) {
+  var trial = Trial(kind, min(a, b), max(a, b))
   for value, step in steps {
     match step {
       :add(side, key, time) => trial.add(side, Event { key, time, value })
@@ -104,7 +109,7 @@ test "any calls agree with the model" (a: Offset, b: Offset, steps: List<Step>) 
 test "streams that move on gradually agree with the model" {
   var rng = random.new(each(0..300))
   least = rng.below(25) - 15
-  var trial = Trial(least, least + rng.below(20)), promised = [0, 0]
+  var trial = Trial(each(Kind.all), least, least + rng.below(20)), promised = [0, 0]
   for serial in 0..60 {
     side = Side.all[rng.below(2)]
     edit earliest = promised[Int(side)]
@@ -122,6 +127,7 @@ test "streams that move on gradually agree with the model" {
 }
 
 test "the same items give the same answers in any order, under the tightest promises" {
+  kind = each(Kind.all)
   var rng = random.new(each(0..40))
   least = rng.below(13) - 8
   most = least + rng.below(10)
@@ -132,7 +138,7 @@ test "the same items give the same answers in any order, under the tightest prom
   var results = Set<List<Answer>>()
   for _ in 0..6 {
     rng.shuffle(edit arrivals)
-    var trial = Trial(least, most)
+    var trial = Trial(kind, least, most)
     for position, (side, event) in arrivals {
       trial.add(side, event)
       to_come = arrivals[position + 1..].filter(arrival => arrival.0 == side)

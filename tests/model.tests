@@ -3,13 +3,16 @@
 // package.
 
 // Times are in microseconds, so that items tie and fall on the limits of the gap. No two items of a
-// test have the same value.
+// test have the same value, and none is negative.
 pub data Event { key: Int, time: Int, value: Int }
 
 // The values of a pair, or of one item that's unmatched.
 pub data Answer { left: Int?, right: Int? }
 
+pub type Kind = all_pairs | nearest
+
 pub data Model {
+  kind: Kind,
   least: Int,
   most: Int,
   lefts: List<Event> = [],
@@ -26,15 +29,37 @@ fn Model.fits(self, left: Event, right: Event) -> Bool {
   left.key == right.key and @least <= right.time - left.time <= @most
 }
 
-fn Model.partners(self, left: Event) -> List<Event> { @rights.filter(right => @fits(left, right)) }
+fn Model.partners(self, left: Event, rights: [Event]) -> List<Event> {
+  var partners = rights.filter(right => @fits(left, right))
+  if @kind is :nearest {
+    partners.sort_by(right => ((right.time - left.time).abs(), right.time, right.value))
+    partners.truncate(1)
+  }
 
+  partners
+}
+
+// Whether a right item could arrive and be its partner, even with a value that wins every tie.
 fn Model.left_can_matter(self, left: Event) -> Bool {
-  @right_future.any(time => @fits(left, Event { ..left, time }))
+  so_far = @partners(left, @rights)
+  @right_future.any(time => {
+    newcomer = Event { key: left.key, time, value: -1 }
+    @partners(left, so_far + [newcomer]).has(newcomer)
+  })
 }
 
+// Whether it could be in a pair that can't be reported yet.
 fn Model.right_can_matter(self, right: Event) -> Bool {
-  @left_future.any(time => @fits(Event { ..right, time }, right))
+  waiting = @lefts.any(left => @has_partner(left, right) and @is_provisional(left))
+  waiting or @left_future.any(time => @has_partner(Event { ..right, time }, right))
 }
+
+fn Model.has_partner(self, left: Event, right: Event) -> Bool {
+  @fits(left, right) and @partners(left, @rights).has(right)
+}
+
+// Whether the partner that it has now could still be replaced.
+fn Model.is_provisional(self, left: Event) -> Bool { @kind is :nearest and @left_can_matter(left) }
 
 pub fn Model.held_left(self) -> Int { @lefts.count(left => @left_can_matter(left)) }
 
@@ -43,11 +68,14 @@ pub fn Model.held_right(self) -> Int { @rights.count(right => @right_can_matter(
 // The answers that nothing can change any more.
 pub fn Model.certain_answers(self) -> List<Answer> {
   @complete_join().filter(answer => {
-    is_open_left = answer.right is none
-      and @lefts.any(left => left.value == answer.left and @left_can_matter(left))
-    is_open_right = answer.left is none
-      and @rights.any(right => right.value == answer.right and @right_can_matter(right))
-    not is_open_left and not is_open_right
+    left = @lefts.first_where(event => event.value == answer.left)
+    right = @rights.first_where(event => event.value == answer.right)
+    match (left, right) {
+      (some(a), some(_)) => not @is_provisional(a)
+      (some(a), none) => not @left_can_matter(a)
+      (none, some(b)) => not @right_can_matter(b)
+      (none, none) => panic("every answer has an item")
+    }
   })
 }
 
@@ -55,7 +83,7 @@ pub fn Model.certain_answers(self) -> List<Answer> {
 pub fn Model.complete_join(self) -> List<Answer> {
   var answers = List<Answer>()
   for left in @lefts {
-    partners = @partners(left)
+    partners = @partners(left, @rights)
     for right in partners {
       answers.push(Answer { left: left.value, right: right.value })
     }
