@@ -1,0 +1,64 @@
+// A program that uses the package. Each order has to be paid within ten minutes. Orders and
+// payments come on separate feeds, and an item may come up to two minutes behind a newer one.
+
+import gapjoin { Gap, Join, Outcome }
+
+data Order { product: Text }
+data Payment { dollars: Int }
+
+type Message = order(Text, Order) | payment(Text, Payment)
+
+const max_disorder = 2m
+
+// Each message has the minute at which it happened. They're listed in the order that they arrive.
+fn messages() -> List<(Int, Message)> {
+  [
+    (0, :order("A1", Order { product: "kettle" })),
+    (4, :payment("B2", Payment { dollars: 15 })),
+    (3, :order("B2", Order { product: "teapot" })),
+    (2, :order("C3", Order { product: "tray" })),
+    (7, :payment("A1", Payment { dollars: 40 })),
+    (16, :payment("C3", Payment { dollars: 9 })),
+    (5, :payment("D4", Payment { dollars: 25 })),
+    (20, :order("E5", Order { product: "mug" })),
+  ]
+}
+
+// Adds a message, and passes on what it shows about how far its feed has got.
+fn receive(
+  edit join: Join<Text, Order, Payment>,
+  time: Moment,
+  message: Message,
+) -> List<Outcome<Text, Order, Payment>> {
+  match message {
+    :order(id, order) => join.add_left(id, time, order) + join.promise_left(time - max_disorder)
+    :payment(id, payment) => {
+      join.add_right(id, time, payment) + join.promise_right(time - max_disorder)
+    }
+  }
+}
+
+fn report(outcomes: [Outcome<Text, Order, Payment>]) {
+  for outcome in outcomes {
+    Console.print(match outcome {
+      :pair(order, paid) => "{order.key}: ${paid.value.dollars} paid for the {order.value.product}"
+      :unmatched_left(order) => "{order.key}: the {order.value.product} wasn't paid for in time"
+      :unmatched_right(paid) => "{paid.key}: ${paid.value.dollars} matches no order"
+    })
+  }
+}
+
+fn main() {
+  var join = Join<Text, Order, Payment>.all_pairs(Gap.right_after(10m))
+  for (minute, message) in messages() {
+    outcomes = receive(edit join, Moment.epoch() + minute * 1m, message) catch late {
+      Console.print("refused: {late}")
+      continue
+    }
+
+    report(outcomes)
+  }
+
+  Console.print("both feeds have ended")
+  report(join.finish())
+}
