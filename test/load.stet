@@ -1,0 +1,110 @@
+// Runs long streams through the package, in the shapes that would show a join that takes quadratic
+// time or holds too much. It checks the totals, and prints how long each shape took. An argument
+// multiplies the length of the streams.
+
+import gapjoin { Gap, Join, Outcome }
+import random
+
+data Totals { pairs: Int = 0, unmatched: Int = 0, most_held: Int = 0 }
+data WrongTotals { expected: Totals, found: Totals }
+
+// A join, and the totals of what it has done so far.
+type Run { join: Join<Text, (), ()>, start: MonotonicTime, totals: Totals = Totals {} }
+
+fn Run.new(take join: Join<Text, (), ()>) -> Run { Run { join, start: Clock.monotonic() } }
+
+fn Run.left(edit self, key: Str, ms: Int) { @count(@join.add_left(key, Moment.from_ms(ms), ())) }
+
+fn Run.right(edit self, key: Str, ms: Int) { @count(@join.add_right(key, Moment.from_ms(ms), ())) }
+
+fn Run.promise_both(edit self, ms: Int) {
+  @count(@join.promise_left(Moment.from_ms(ms)))
+  @count(@join.promise_right(Moment.from_ms(ms)))
+}
+
+fn Run.count(edit self, outcomes: [Outcome<Text, (), ()>]) {
+  pairs = outcomes.count(outcome => outcome is :pair(_, _))
+  @totals.pairs += pairs
+  @totals.unmatched += outcomes.size - pairs
+  @totals.most_held = max(@totals.most_held, @join.held_left() + @join.held_right())
+}
+
+// The numbers of answers have to be exact, and `most_held` is a limit.
+fn Run.finish(edit self, name: Str, expected: Totals) {
+  @count(@join.finish())
+  Console.print("{name}: {@totals} in {Clock.monotonic() - @start}")
+  is_right = @totals.pairs == expected.pairs and @totals.unmatched == expected.unmatched
+  if not is_right or @totals.most_held > expected.most_held {
+    fail WrongTotals { expected, found: @totals }
+  }
+}
+
+// Each request has its own key, and nine in ten get a reply. Both streams are a little out of
+// order.
+fn replies(name: Str, take join: Join<Text, (), ()>, count: Int) {
+  var run = Run(join), rng = random.new(1)
+  for n in 0..count {
+    sent = n + rng.below(50)
+    run.left("request {n}", sent)
+    if n % 10 != 0 { run.right("request {n}", sent + rng.below(900)) }
+    run.promise_both(n)
+  }
+
+  // No item can matter for more than 1,052 passes of the loop.
+  run.finish(name, Totals { pairs: count / 10 * 9, unmatched: count / 10, most_held: 2 * 1052 })
+}
+
+// Nothing is promised, and one key's items come newest first, so all are held until the end.
+fn backward(name: Str, take join: Join<Text, (), ()>, count: Int) {
+  var run = Run(join)
+  for n in reverse 0..count {
+    run.left("key", n)
+    run.right("key", n)
+  }
+
+  run.finish(name, Totals { pairs: count, most_held: 2 * count })
+}
+
+// One key's left stream comes first. Each right item is then the best so far for all that wait.
+fn left_far_ahead(count: Int) {
+  var run = Run(Join.nearest(Gap.within(24h)))
+  for n in 0..count { run.left("key", n) }
+  for n in 0..count {
+    run.right("key", n)
+    run.promise_both(n)
+  }
+
+  run.finish("left far ahead, nearest", Totals { pairs: count, most_held: count + 2 })
+}
+
+// Each of a hundred symbols has a trade after every fourth quote.
+fn trades_and_quotes(count: Int) {
+  var run = Run(Join.nearest(Gap.right_before(24h)))
+  for n in 0..count {
+    run.right("symbol {n % 100}", n)
+    if n / 100 % 4 == 3 { run.left("symbol {n % 100}", n) }
+    run.promise_both(n)
+  }
+
+  // It needs each symbol's latest quote, the one that was just replaced, and the last two trades.
+  run.finish("quotes, nearest", Totals {
+    pairs: count / 4,
+    unmatched: count / 4 * 3,
+    most_held: 103,
+  })
+}
+
+fn main() {
+  times = match Env.args() {
+    [argument] => argument.to_int() else panic("the argument has to be a number")
+    else => 1
+  }
+
+  count = 100_000 * times
+  replies("replies, all pairs", Join.all_pairs(Gap.right_after(1s)), count)
+  replies("replies, nearest", Join.nearest(Gap.right_after(1s)), count)
+  backward("backward, all pairs", Join.all_pairs(Gap.within(0s)), count)
+  backward("backward, nearest", Join.nearest(Gap.within(24h)), count)
+  left_far_ahead(count)
+  trades_and_quotes(count)
+}
