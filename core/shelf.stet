@@ -3,7 +3,7 @@
 import sorted { SortedMap }
 import ./gap { Micros, Span }
 import ./items { Item }
-import ./promise { Promise, has_passed }
+import ./promise { Promise, has_passed, may_bring }
 
 // Items are numbered as they arrive, which tells apart those with the same key and time.
 pub type Id = Int where it >= 0
@@ -21,12 +21,45 @@ pub type Shelf<K: Key + Ordered + Copy + Owned, V: Owned> {
   by_deadline: SortedMap<(Micros, Id), ()>,
   next_id: Id,
 }
+  claim @by_key.is_valid() and @by_deadline.is_valid()
+  claim every id, _ in @held { id < @next_id }
+
+  // The two indexes list what's held, and nothing else.
+  claim every id, entry in @held { @by_key.has((entry.item.key, entry.item.time.micros(), id)) }
+  claim every id, entry in @held {
+    entry.deadline is not some(time) or @by_deadline.has((time, id))
+  }
+  claim every place in @by_key.entries() {
+    @held.get(place.key.2) is some(entry)
+      and entry.item.key == place.key.0
+      and entry.item.time.micros() == place.key.1
+  }
+  claim every place in @by_deadline.entries() {
+    @held.get(place.key.1) is some(entry) and entry.deadline == place.key.0
+  }
+
+// Whether an item has this key and a time in the span.
+pub spec fn is_in<K: Key, V>(item: Item<K, V>, key: K, span: Span) -> Bool {
+  item.key == key and span.first <= item.time.micros() <= span.last
+}
+
+// Whether nothing has changed, except perhaps for the item with this id.
+pub spec fn Shelf.differs_only_at(self, was: Shelf<K, V>, id: Id) -> Bool {
+  every other: Id {
+    other == id or identical(@held.get(other), was.held.get(other))
+  }
+}
 
 pub fn Shelf.new() -> Shelf<K, V> {
+  claim result.held.is_empty()
+
   Shelf { held: Map(), by_key: SortedMap.new(), by_deadline: SortedMap.new(), next_id: 0 }
 }
 
 pub fn Shelf.add(edit self, take entry: Held<K, V>) -> Id {
+  claim not (old @held).has(result) and identical(@held.get(result), some(old entry))
+  claim @differs_only_at(old self, result)
+
   id = @next_id
   @next_id += 1
   _ = @by_key.put((entry.item.key, entry.item.time.micros(), id), ())
@@ -37,6 +70,9 @@ pub fn Shelf.add(edit self, take entry: Held<K, V>) -> Id {
 
 pub fn Shelf.remove(edit self, id: Id) -> Held<K, V> {
   require @held.has(id)
+  claim identical(result, (old @held)[id]) and not @held.has(id)
+  claim @differs_only_at(old self, id)
+  claim @held.size == old @held.size - 1
 
   entry = @held.swap_remove(id) else panic("the id is held")
   _ = @by_key.remove((entry.item.key, entry.item.time.micros(), id))
@@ -46,12 +82,16 @@ pub fn Shelf.remove(edit self, id: Id) -> Held<K, V> {
 
 pub fn Shelf.mark_matched(edit self, id: Id) {
   require @held.has(id)
+  claim identical(@held.get(id), some(Held { ..(old @held)[id], is_matched: true }))
+  claim @differs_only_at(old self, id)
 
   @held[id].is_matched = true
 }
 
 pub fn Shelf.set_deadline(edit self, id: Id, deadline: Micros?) {
   require @held.has(id)
+  claim identical(@held.get(id), some(Held { ..(old @held)[id], deadline }))
+  claim @differs_only_at(old self, id)
 
   previous = replace(edit @held[id].deadline, deadline)
   if previous == deadline { return }
@@ -67,23 +107,62 @@ pub fn Shelf.time_of(self, id: Id) -> Moment {
 
 // Returns the item with the earliest deadline, if the other stream's promise has passed that.
 pub fn Shelf.next_due(self, other: Promise) -> Id? {
+  claim match result {
+    some(id) =>
+      @held.get(id) is some(entry) and entry.deadline is some(time) and not may_bring(other, time)
+    none => every _, entry in @held { entry.deadline is not some(time) or may_bring(other, time) }
+  }
+
   (deadline, id) = (try @by_deadline.first()).key
   if has_passed(other, deadline) { id } else { none }
 }
 
 // Returns the items that have this key and a time in the span, earliest first.
 pub fn Shelf.all_in(self, key: K, span: Span) -> List<Id> {
-  @range(key, span).map((place, _) => place.2)
+  claim every id in result { @held.has(id) and is_in(@held[id].item, key, span) }
+  claim every id, entry in @held { not is_in(entry.item, key, span) or result.has(id) }
+  claim every i in 0..result.size {
+    every j in 0..i { result[i] != result[j] }
+  }
+
+  places = @range(key, span)
+  spec entries = places.entries()
+  proof places.is_ascending_when_valid()
+  prove every i in 0..entries.size {
+    every j in 0..i { entries[j].key < entries[i].key }
+  }
+
+  prove every i in 0..entries.size {
+    every j in 0..i { entries[j].key.2 != entries[i].key.2 }
+  }
+
+  ids = places.map((place, _) => place.2)
+  prove ids.size == entries.size and every i in 0..ids.size { ids[i] == entries[i].key.2 }
+  ids
 }
 
 // Returns the earliest item that has this key and a time in the span.
 pub fn Shelf.first_in(self, key: K, span: Span) -> Id? {
+  claim if result is some(id) { @held.has(id) and is_in(@held[id].item, key, span) }
+  claim every _, entry in @held {
+    if is_in(entry.item, key, span) {
+      result is some(id) and @held[id].item.time <= entry.item.time
+    }
+  }
+
   var places = @range(key, span)
   (try places.next()).key.2
 }
 
 // Returns the latest item that has this key and a time in the span.
 pub fn Shelf.last_in(self, key: K, span: Span) -> Id? {
+  claim if result is some(id) { @held.has(id) and is_in(@held[id].item, key, span) }
+  claim every _, entry in @held {
+    if is_in(entry.item, key, span) {
+      result is some(id) and @held[id].item.time >= entry.item.time
+    }
+  }
+
   var places = @range(key, span).descending()
   (try places.next()).key.2
 }
