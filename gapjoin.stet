@@ -48,6 +48,7 @@ pub type Join<K: Key + Ordered + Copy + Owned, L: Copy + Owned, R: Copy + Owned>
   kind: Kind<R>,
   state: State<K, L, R>,
 }
+  claim @kind is not :all_pairs or all_pairs.is_valid(@state)
 
 // Returns a join that pairs each left item with every right item that has its key and is within
 // the gap.
@@ -75,53 +76,54 @@ pub fn Join.nearest_by(gap: Gap, take precedes: fn(R, R) -> Bool) -> Join<K, L, 
 pub fn Join.add_left(edit self, take key: K, time: Moment, take value: L) -> List<Outcome<K, L, R>>
     fails Late {
   refuse_if_late(time, @state.left_promise)
-  var out = List<Outcome<K, L, R>>()
   item = Item { key, time, value }
-  match @kind {
-    :all_pairs => all_pairs.add_left(edit @state, item, edit out)
-    :nearest(_) => nearest.add_left(edit @state, item)
+  found: List<Outcome<K, L, R>> = match @kind {
+    :all_pairs => all_pairs.add_left(edit @state, item)
+    :nearest(_) => {
+      nearest.add_left(edit @state, item)
+      []
+    }
   }
 
-  @settle(out)
+  found + @settle()
 }
 
 // Adds an item of the right stream, and returns the answers that this makes certain.
 pub fn Join.add_right(edit self, take key: K, time: Moment, take value: R) -> List<Outcome<K, L, R>>
     fails Late {
   refuse_if_late(time, @state.right_promise)
-  var out = List<Outcome<K, L, R>>()
   item = Item { key, time, value }
-  match @kind {
-    :all_pairs => all_pairs.add_right(edit @state, item, edit out)
-    :nearest(precedes) => nearest.add_right(edit @state, item, precedes, edit out)
+  found = match @kind {
+    :all_pairs => all_pairs.add_right(edit @state, item)
+    :nearest(precedes) => nearest.add_right(edit @state, item, precedes)
   }
 
-  @settle(out)
+  found + @settle()
 }
 
 // Promises that no more left items will be older than `earliest`, whatever their key, and returns
 // the answers that this makes certain. A promise that's weaker than an earlier one does nothing.
 pub fn Join.promise_left(edit self, earliest: Moment) -> List<Outcome<K, L, R>> {
   @state.left_promise = stronger(@state.left_promise, :nothing_before(earliest))
-  @settle([])
+  @settle()
 }
 
 // Makes the same promise as `promise_left`, for the right stream.
 pub fn Join.promise_right(edit self, earliest: Moment) -> List<Outcome<K, L, R>> {
   @state.right_promise = stronger(@state.right_promise, :nothing_before(earliest))
-  @settle([])
+  @settle()
 }
 
 // Promises that there are no more left items, and returns the answers that this makes certain.
 pub fn Join.end_left(edit self) -> List<Outcome<K, L, R>> {
   @state.left_promise = :ended
-  @settle([])
+  @settle()
 }
 
 // Promises that there are no more right items, and returns the answers that this makes certain.
 pub fn Join.end_right(edit self) -> List<Outcome<K, L, R>> {
   @state.right_promise = :ended
-  @settle([])
+  @settle()
 }
 
 // Ends both streams, and returns all the answers that are still owed.
@@ -146,12 +148,9 @@ fn refuse_if_late(time: Moment, promise: Promise) fails Late {
 }
 
 // Every change ends with this, so that nothing is left waiting that could be answered or dropped.
-fn Join.settle(edit self, take found: List<Outcome<K, L, R>>) -> List<Outcome<K, L, R>> {
-  var out = found
+fn Join.settle(edit self) -> List<Outcome<K, L, R>> {
   match @kind {
-    :all_pairs => all_pairs.settle(edit @state, edit out)
-    :nearest(_) => nearest.settle(edit @state, edit out)
+    :all_pairs => all_pairs.settle(edit @state)
+    :nearest(_) => nearest.settle(edit @state)
   }
-
-  out
 }

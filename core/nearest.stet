@@ -30,8 +30,8 @@ pub fn add_right<K: Key + Ordered + Copy + Owned, L: Copy + Owned, R: Copy + Own
   edit state: State<K, L, R>,
   take item: Item<K, R>,
   precedes: fn(R, R) -> Bool,
-  edit out: List<Outcome<K, L, R>>,
-) {
+) -> List<Outcome<K, L, R>> {
+  var out = List<Outcome<K, L, R>>()
   key = item.key
   time = item.time
 
@@ -39,8 +39,7 @@ pub fn add_right<K: Key + Ordered + Copy + Owned, L: Copy + Owned, R: Copy + Own
   // chosen yet, because no answer is given while an item could still arrive to tie with it.
   if state.rights.first_in(key, Span { first: time.micros(), last: time.micros() }) is some(twin) {
     if not precedes(item.value, state.rights.held[twin].item.value) {
-      out.push(:unmatched_right(item))
-      return
+      return [:unmatched_right(item)]
     }
 
     state.release_right(twin, edit out)
@@ -52,14 +51,15 @@ pub fn add_right<K: Key + Ordered + Copy + Owned, L: Copy + Owned, R: Copy + Own
   review_right(edit state, id, edit out)
   if after is some(neighbor) { review_right(edit state, neighbor, edit out) }
   update_earliest_left(edit state, key)
+  out
 }
 
 // Answers each left item that can't get a better partner, and releases each right item that can't
 // be chosen any more.
 pub fn settle<K: Key + Ordered + Copy + Owned, L: Copy + Owned, R: Copy + Owned>(
   edit state: State<K, L, R>,
-  edit out: List<Outcome<K, L, R>>,
-) {
+) -> List<Outcome<K, L, R>> {
+  var out = List<Outcome<K, L, R>>()
   while state.lefts.next_due(state.right_promise) is some(id) {
     answer_left(edit state, id, edit out)
   }
@@ -67,6 +67,8 @@ pub fn settle<K: Key + Ordered + Copy + Owned, L: Copy + Owned, R: Copy + Owned>
   while state.rights.next_due(state.left_promise) is some(id) {
     review_right(edit state, id, edit out)
   }
+
+  out
 }
 
 fn answer_left<K: Key + Ordered + Copy + Owned, L: Copy + Owned, R: Copy + Owned>(

@@ -20,9 +20,12 @@ pub type Shelf<K: Key + Ordered + Copy + Owned, V: Owned> {
   by_key: SortedMap<(K, Int, Id), ()>,
   by_deadline: SortedMap<(Micros, Id), ()>,
   next_id: Id,
+  // Every item that was ever added, by id. Only the claims have this, and it takes no memory.
+  pub readonly seen: ProofOnly<List<Item<K, V>>> = proof_only([]),
 }
   claim @by_key.is_valid() and @by_deadline.is_valid()
-  claim every id, _ in @held { id < @next_id }
+  claim @seen.size == @next_id
+  claim every id, entry in @held { id < @seen.size and identical(@seen[id], entry.item) }
 
   // The two indexes list what's held, and nothing else.
   claim every id, entry in @held { @by_key.has((entry.item.key, entry.item.time.micros(), id)) }
@@ -43,7 +46,7 @@ pub spec fn is_in<K: Key, V>(item: Item<K, V>, key: K, span: Span) -> Bool {
   item.key == key and span.first <= item.time.micros() <= span.last
 }
 
-// Whether nothing has changed, except perhaps for the item with this id.
+// Whether what's held is the same, except perhaps for the item with this id.
 pub spec fn Shelf.differs_only_at(self, was: Shelf<K, V>, id: Id) -> Bool {
   every other: Id {
     other == id or identical(@held.get(other), was.held.get(other))
@@ -51,7 +54,7 @@ pub spec fn Shelf.differs_only_at(self, was: Shelf<K, V>, id: Id) -> Bool {
 }
 
 pub fn Shelf.new() -> Shelf<K, V> {
-  claim result.held.is_empty()
+  claim result.held.is_empty() and result.seen.size == 0
 
   Shelf { held: Map(), by_key: SortedMap.new(), by_deadline: SortedMap.new(), next_id: 0 }
 }
@@ -59,9 +62,11 @@ pub fn Shelf.new() -> Shelf<K, V> {
 pub fn Shelf.add(edit self, take entry: Held<K, V>) -> Id {
   claim not (old @held).has(result) and identical(@held.get(result), some(old entry))
   claim @differs_only_at(old self, result)
+  claim result == (old @seen).size and identical(@seen, old @seen + [old entry.item])
 
   id = @next_id
   @next_id += 1
+  @seen = proof_only(@seen + [entry.item])
   _ = @by_key.put((entry.item.key, entry.item.time.micros(), id), ())
   if entry.deadline is some(deadline) { _ = @by_deadline.put((deadline, id), ()) }
   _ = @held.put(id, entry)
@@ -71,7 +76,7 @@ pub fn Shelf.add(edit self, take entry: Held<K, V>) -> Id {
 pub fn Shelf.remove(edit self, id: Id) -> Held<K, V> {
   require @held.has(id)
   claim identical(result, (old @held)[id]) and not @held.has(id)
-  claim @differs_only_at(old self, id)
+  claim @differs_only_at(old self, id) and identical(@seen, old @seen)
   claim @held.size == old @held.size - 1
 
   entry = @held.swap_remove(id) else panic("the id is held")
@@ -83,15 +88,33 @@ pub fn Shelf.remove(edit self, id: Id) -> Held<K, V> {
 pub fn Shelf.mark_matched(edit self, id: Id) {
   require @held.has(id)
   claim identical(@held.get(id), some(Held { ..(old @held)[id], is_matched: true }))
-  claim @differs_only_at(old self, id)
+  claim @differs_only_at(old self, id) and identical(@seen, old @seen)
 
   @held[id].is_matched = true
+}
+
+pub fn Shelf.mark_all_matched(edit self, ids: [Id]) {
+  proved require every id in ids { @held.has(id) }
+  claim @marks(old self, ids) and identical(@seen, old @seen)
+
+  for at, id in ids {
+    invariant @marks(old self, ids[..at]) and identical(@seen, old @seen)
+
+    @mark_matched(id)
+  }
+}
+
+// Whether the same items are held, and the only change is that these have been marked as matched.
+pub spec fn Shelf.marks(self, was: Shelf<K, V>, ids: [Id]) -> Bool {
+  (every id, _ in @held { was.held.has(id) }) and every id, entry in was.held {
+    identical(@held.get(id), some(Held { ..entry, is_matched: entry.is_matched or ids.has(id) }))
+  }
 }
 
 pub fn Shelf.set_deadline(edit self, id: Id, deadline: Micros?) {
   require @held.has(id)
   claim identical(@held.get(id), some(Held { ..(old @held)[id], deadline }))
-  claim @differs_only_at(old self, id)
+  claim @differs_only_at(old self, id) and identical(@seen, old @seen)
 
   previous = replace(edit @held[id].deadline, deadline)
   if previous == deadline { return }
