@@ -48,7 +48,10 @@ pub type Join<K: Key + Ordered + Copy + Owned, L: Copy + Owned, R: Copy + Owned>
   kind: Kind<R>,
   state: State<K, L, R>,
 }
-  claim @kind is not :all_pairs or all_pairs.is_valid(@state)
+  claim match @kind {
+    :all_pairs => all_pairs.is_valid(@state)
+    :nearest(_) => nearest.is_valid(@state)
+  }
 
 // Returns a join that pairs each left item with every right item that has its key and is within
 // the gap.

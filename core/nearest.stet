@@ -11,42 +11,53 @@
 // territory. After that it has no deadline, and stays only while a held left item is in that
 // territory. It's reviewed whenever such an item leaves, or it gets a new neighbor.
 
-import ./gap { Micros, Span, all_time, right_times }
+part nearest_terms
+
+import ./gap { Micros, Span, all_time, allows, right_times }
 import ./items { Item, Outcome }
-import ./nearness { last_chance, takes_later, territory }
-import ./promise { has_passed }
+import ./nearness { beats, last_chance, prefers, takes_later, territory }
+import ./promise { has_passed, may_bring }
 import ./shelf { Held, Id, Shelf }
-import ./state { State }
+import ./state { State, fits }
 
 pub fn add_left<K: Key + Ordered + Copy + Owned, L: Copy + Owned, R: Copy + Owned>(
   edit state: State<K, L, R>,
   take item: Item<K, L>,
 ) {
+  proved require is_valid(state) and may_bring(state.left_promise, item.time.micros())
+  claim is_valid(state) and state.only_gained_left(old state, old item)
+
   deadline = left_deadline(state, item.key, item.time)
   _ = state.lefts.add(Held { item, deadline })
 }
 
+// Returns the right items that can't be chosen now that this one has come, which may include it.
 pub fn add_right<K: Key + Ordered + Copy + Owned, L: Copy + Owned, R: Copy + Owned>(
   edit state: State<K, L, R>,
   take item: Item<K, R>,
   precedes: fn(R, R) -> Bool,
 ) -> List<Outcome<K, L, R>> {
-  var out = List<Outcome<K, L, R>>()
+  proved require is_valid(state)
+  claim is_valid(state) and state.only_gained_right(old state, old item)
+  claim every outcome in result { outcome is :unmatched_right(_) }
+
   key = item.key
   time = item.time
+  twin = state.rights.first_in(key, Span { first: time.micros(), last: time.micros() })
+  id = state.rights.add(Held { item })
+  var out = List<Outcome<K, L, R>>()
+  prove is_valid(state)
 
   // Of two with the same key and time, every left item would choose the same one. Neither has been
   // chosen yet, because no answer is given while an item could still arrive to tie with it.
-  if state.rights.first_in(key, Span { first: time.micros(), last: time.micros() }) is some(twin) {
-    if not precedes(item.value, state.rights.held[twin].item.value) {
-      return [:unmatched_right(item)]
-    }
-
-    state.release_right(twin, edit out)
+  if twin is some(other) {
+    is_better = precedes(state.rights.held[id].item.value, state.rights.held[other].item.value)
+    state.release_right(if is_better { other } else { id }, edit out)
+    prove is_valid(state)
+    if not is_better { return out }
   }
 
   (before, after) = neighbors(state.rights, key, time)
-  id = state.rights.add(Held { item })
   if before is some(neighbor) { review_right(edit state, neighbor, edit out) }
   review_right(edit state, id, edit out)
   if after is some(neighbor) { review_right(edit state, neighbor, edit out) }
@@ -59,12 +70,23 @@ pub fn add_right<K: Key + Ordered + Copy + Owned, L: Copy + Owned, R: Copy + Own
 pub fn settle<K: Key + Ordered + Copy + Owned, L: Copy + Owned, R: Copy + Owned>(
   edit state: State<K, L, R>,
 ) -> List<Outcome<K, L, R>> {
+  proved require is_valid(state)
+  claim is_valid(state) and state.has_same_input(old state)
+  claim every outcome in result { is_final(state, outcome) }
+
   var out = List<Outcome<K, L, R>>()
   while state.lefts.next_due(state.right_promise) is some(id) {
+    invariant is_valid(state) and state.has_same_input(old state)
+    invariant every outcome in out { is_final(old state, outcome) }
+    decreases state.lefts.held.size
+
     answer_left(edit state, id, edit out)
   }
 
   while state.rights.next_due(state.left_promise) is some(id) {
+    invariant is_valid(state) and state.has_same_input(old state)
+    invariant every outcome in out { is_final(old state, outcome) }
+
     review_right(edit state, id, edit out)
   }
 
@@ -76,16 +98,37 @@ fn answer_left<K: Key + Ordered + Copy + Owned, L: Copy + Owned, R: Copy + Owned
   id: Id,
   edit out: List<Outcome<K, L, R>>,
 ) {
+  proved require is_valid(state) and state.lefts.held.has(id)
+  proved require state.lefts.held[id].deadline is some(time)
+    and not may_bring(state.right_promise, time)
+  claim is_valid(state) and state.has_same_input(old state)
+  claim state.lefts.held.size < (old state).lefts.held.size
+  claim out.size >= (old out).size and identical(out[..(old out).size], old out)
+  claim every at in (old out).size..out.size { is_final(old state, out[at]) }
+
   left = state.lefts.remove(id).item
-  update_earliest_left(edit state, left.key)
-  match best_partner(state, left.key, left.time) {
+  best = best_partner(state, left.key, left.time)
+  prove is_valid(state)
+  match best {
     some(partner) => {
+      right = state.rights.held[partner].item
+      prove is_nearest(old state, left, right)
+      prove is_unbeatable(old state, left, right)
+      out.push(:pair(left, right))
       state.rights.mark_matched(partner)
-      out.push(:pair(left, state.rights.held[partner].item))
+      prove is_valid(state)
       review_right(edit state, partner, edit out)
     }
-    none => out.push(:unmatched_left(left))
+    none => {
+      prove not (old state).left_has_partner(left)
+      prove not could_change(old state, left.key, left.time, right_times(state.gap, left.time).last)
+        or not (old state).left_has_chance(left)
+      prove not (old state).left_has_chance(left)
+      out.push(:unmatched_left(left))
+    }
   }
+
+  update_earliest_left(edit state, left.key)
 }
 
 fn review_right<K: Key + Ordered + Copy + Owned, L: Copy + Owned, R: Copy + Owned>(
@@ -93,6 +136,13 @@ fn review_right<K: Key + Ordered + Copy + Owned, L: Copy + Owned, R: Copy + Owne
   id: Id,
   edit out: List<Outcome<K, L, R>>,
 ) {
+  proved require is_valid(state) and state.rights.held.has(id)
+  claim is_valid(state) and state.has_same_input(old state)
+  claim identical(state.lefts, (old state).lefts)
+    and state.rights.differs_only_at((old state).rights, id)
+  claim identical(out, old out)
+    or identical(out, old out + [:unmatched_right((old state).rights.held[id].item)])
+
   right = state.rights.held[id].item
   (before, after) = neighbors(state.rights, right.key, right.time)
   span = territory(
@@ -107,6 +157,7 @@ fn review_right<K: Key + Ordered + Copy + Owned, L: Copy + Owned, R: Copy + Owne
   } else if state.lefts.first_in(right.key, span) is not none {
     state.rights.set_deadline(id, none)
   } else {
+    prove every left: Int { not is_waiting(state, right.key, left) or not span.has(left) }
     state.release_right(id, edit out)
   }
 }
@@ -115,6 +166,10 @@ fn update_earliest_left<K: Key + Ordered + Copy + Owned, L: Copy + Owned, R: Cop
   edit state: State<K, L, R>,
   key: K,
 ) {
+  proved require is_valid(state)
+  claim is_valid(state) and state.has_same_input(old state)
+  claim state.lefts.held.size == (old state).lefts.held.size
+
   id = state.lefts.first_in(key, all_time) else return
   deadline = left_deadline(state, key, state.lefts.time_of(id))
   state.lefts.set_deadline(id, deadline)
@@ -125,6 +180,8 @@ fn left_deadline<K: Key + Ordered + Copy + Owned, L: Copy + Owned, R: Copy + Own
   key: K,
   time: Moment,
 ) -> Micros {
+  claim every right: Int { right <= result or not could_change(state, key, time, right) }
+
   last_chance(state.gap, time, best_partner(state, key, time).map(id => state.rights.time_of(id)))
 }
 
@@ -134,6 +191,21 @@ fn best_partner<K: Key + Ordered + Copy + Owned, L: Copy + Owned, R: Copy + Owne
   key: K,
   time: Moment,
 ) -> Id? {
+  claim if result is some(id) {
+    state.rights.held.get(id) is some(entry) and is_candidate(state, key, time.micros(), entry.item)
+  }
+
+  claim every _, entry in state.rights.held {
+    if is_candidate(state, key, time.micros(), entry.item) {
+      result is some(id)
+        and not prefers(
+          time.micros(),
+          entry.item.time.micros(),
+          state.rights.held[id].item.time.micros(),
+        )
+    }
+  }
+
   window = right_times(state.gap, time)
   earlier = state.rights.last_in(key, window.before(time))
   later = state.rights.first_in(key, window.starting(time))

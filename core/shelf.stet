@@ -114,6 +114,7 @@ pub spec fn Shelf.marks(self, was: Shelf<K, V>, ids: [Id]) -> Bool {
 pub fn Shelf.set_deadline(edit self, id: Id, deadline: Micros?) {
   require @held.has(id)
   claim identical(@held.get(id), some(Held { ..(old @held)[id], deadline }))
+  claim @held.size == old @held.size
   claim @differs_only_at(old self, id) and identical(@seen, old @seen)
 
   previous = replace(edit @held[id].deadline, deadline)
