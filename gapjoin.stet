@@ -6,12 +6,14 @@
 
 pub module
 
+must only panic explicitly
+
 import ./core/all_pairs
 import ./core/gap
-import ./core/items
+import ./core/items { has_pair }
 import ./core/nearest
-import ./core/promise { has_passed, stronger }
-import ./core/state { State }
+import ./core/promise { has_passed, may_bring, stronger }
+import ./core/state { State, fits }
 
 // How far a right item's time may be from its left partner's, with both limits included. Use
 // `Gap.within`, `Gap.right_after` or `Gap.right_before`, or write `Gap { least: -1s, most: 10m }`.
@@ -48,10 +50,8 @@ pub type Join<K: Key + Ordered + Copy + Owned, L: Copy + Owned, R: Copy + Owned>
   kind: Kind<R>,
   state: State<K, L, R>,
 }
-  claim match @kind {
-    :all_pairs => all_pairs.is_valid(@state)
-    :nearest(_) => nearest.is_valid(@state)
-  }
+  claim is_valid(@kind, @state)
+  claim @kind is not :all_pairs or all_pairs.is_settled(@state)
 
 // Returns a join that pairs each left item with every right item that has its key and is within
 // the gap.
@@ -78,6 +78,20 @@ pub fn Join.nearest_by(gap: Gap, take precedes: fn(R, R) -> Bool) -> Join<K, L, 
 // Adds an item of the left stream, and returns the answers that this makes certain.
 pub fn Join.add_left(edit self, take key: K, time: Moment, take value: L) -> List<Outcome<K, L, R>>
     fails Late {
+  spec added = Item { key: old key, time, value: old value }
+
+  claim fails == not may_bring(old @state.left_promise, time.micros())
+  claim if fails { identical(self, old self) }
+  claim if succeeds {
+    @state.only_gained_left(old @state, added) and are_final(@kind, @state, result)
+  }
+
+  claim if succeeds and @kind is :all_pairs {
+    every right in @state.rights.seen {
+      if fits(@state.gap, added, right) { has_pair(result, added, right) }
+    }
+  }
+
   refuse_if_late(time, @state.left_promise)
   item = Item { key, time, value }
   found: List<Outcome<K, L, R>> = match @kind {
@@ -88,12 +102,26 @@ pub fn Join.add_left(edit self, take key: K, time: Moment, take value: L) -> Lis
     }
   }
 
-  found + @settle()
+  found + settle(@kind, edit @state)
 }
 
 // Adds an item of the right stream, and returns the answers that this makes certain.
 pub fn Join.add_right(edit self, take key: K, time: Moment, take value: R) -> List<Outcome<K, L, R>>
     fails Late {
+  spec added = Item { key: old key, time, value: old value }
+
+  claim fails == not may_bring(old @state.right_promise, time.micros())
+  claim if fails { identical(self, old self) }
+  claim if succeeds {
+    @state.only_gained_right(old @state, added) and are_final(@kind, @state, result)
+  }
+
+  claim if succeeds and @kind is :all_pairs {
+    every left in @state.lefts.seen {
+      if fits(@state.gap, left, added) { has_pair(result, left, added) }
+    }
+  }
+
   refuse_if_late(time, @state.right_promise)
   item = Item { key, time, value }
   found = match @kind {
@@ -101,36 +129,60 @@ pub fn Join.add_right(edit self, take key: K, time: Moment, take value: R) -> Li
     :nearest(precedes) => nearest.add_right(edit @state, item, precedes)
   }
 
-  found + @settle()
+  found + settle(@kind, edit @state)
 }
 
 // Promises that no more left items will be older than `earliest`, whatever their key, and returns
 // the answers that this makes certain. A promise that's weaker than an earlier one does nothing.
 pub fn Join.promise_left(edit self, earliest: Moment) -> List<Outcome<K, L, R>> {
+  claim are_final(@kind, @state, result) and @right_promise() == (old self).right_promise()
+  claim every time: Int {
+    may_bring(@left_promise(), time)
+      == (may_bring((old self).left_promise(), time) and time >= earliest.micros())
+  }
+
   @state.left_promise = stronger(@state.left_promise, :nothing_before(earliest))
-  @settle()
+  settle(@kind, edit @state)
 }
 
 // Makes the same promise as `promise_left`, for the right stream.
 pub fn Join.promise_right(edit self, earliest: Moment) -> List<Outcome<K, L, R>> {
+  claim are_final(@kind, @state, result) and @left_promise() == (old self).left_promise()
+  claim every time: Int {
+    may_bring(@right_promise(), time)
+      == (may_bring((old self).right_promise(), time) and time >= earliest.micros())
+  }
+
   @state.right_promise = stronger(@state.right_promise, :nothing_before(earliest))
-  @settle()
+  settle(@kind, edit @state)
 }
 
 // Promises that there are no more left items, and returns the answers that this makes certain.
 pub fn Join.end_left(edit self) -> List<Outcome<K, L, R>> {
+  claim are_final(@kind, @state, result)
+  claim @left_promise() == :ended and @right_promise() == (old self).right_promise()
+
   @state.left_promise = :ended
-  @settle()
+  settle(@kind, edit @state)
 }
 
 // Promises that there are no more right items, and returns the answers that this makes certain.
 pub fn Join.end_right(edit self) -> List<Outcome<K, L, R>> {
+  claim are_final(@kind, @state, result)
+  claim @right_promise() == :ended and @left_promise() == (old self).left_promise()
+
   @state.right_promise = :ended
-  @settle()
+  settle(@kind, edit @state)
 }
 
 // Ends both streams, and returns all the answers that are still owed.
-pub fn Join.finish(edit self) -> List<Outcome<K, L, R>> { @end_left() + @end_right() }
+pub fn Join.finish(edit self) -> List<Outcome<K, L, R>> {
+  claim are_final(@kind, @state, result)
+    and @left_promise() == :ended
+    and @right_promise() == :ended
+
+  @end_left() + @end_right()
+}
 
 // The strongest promise that the left stream has made.
 pub fn Join.left_promise(self) -> Promise { @state.left_promise }
@@ -151,9 +203,40 @@ fn refuse_if_late(time: Moment, promise: Promise) fails Late {
 }
 
 // Every change ends with this, so that nothing is left waiting that could be answered or dropped.
-fn Join.settle(edit self) -> List<Outcome<K, L, R>> {
-  match @kind {
-    :all_pairs => all_pairs.settle(edit @state)
-    :nearest(_) => nearest.settle(edit @state)
+fn settle<K: Key + Ordered + Copy + Owned, L: Copy + Owned, R: Copy + Owned>(
+  kind: Kind<R>,
+  edit state: State<K, L, R>,
+) -> List<Outcome<K, L, R>> {
+  proved require is_valid(kind, state)
+  claim is_valid(kind, state) and state.has_same_input(old state) and are_final(kind, state, result)
+  claim kind is not :all_pairs or all_pairs.is_settled(state)
+
+  match kind {
+    :all_pairs => all_pairs.settle(edit state)
+    :nearest(_) => nearest.settle(edit state)
+  }
+}
+
+spec fn is_valid<K: Key + Ordered + Copy + Owned, L: Copy + Owned, R: Copy + Owned>(
+  kind: Kind<R>,
+  state: State<K, L, R>,
+) -> Bool {
+  match kind {
+    :all_pairs => all_pairs.is_valid(state)
+    :nearest(_) => nearest.is_valid(state)
+  }
+}
+
+// Whether these answers are true of the items so far, and stay true whatever else arrives.
+spec fn are_final<K: Key + Ordered + Copy + Owned, L: Copy + Owned, R: Copy + Owned>(
+  kind: Kind<R>,
+  state: State<K, L, R>,
+  outcomes: [Outcome<K, L, R>],
+) -> Bool {
+  every outcome in outcomes {
+    match kind {
+      :all_pairs => all_pairs.is_final(state, outcome)
+      :nearest(_) => nearest.is_final(state, outcome)
+    }
   }
 }

@@ -6,7 +6,7 @@ import ./items { Item }
 import ./promise { Promise, has_passed, may_bring }
 
 // Items are numbered as they arrive, which tells apart those with the same key and time.
-pub type Id = Int where it >= 0
+pub type Id = Size
 
 pub data Held<K, V> {
   item: Item<K, V>,

@@ -24,12 +24,16 @@ pub fn State.new(gap: Gap) -> State<K, L, R> {
 
 // Stops holding a left item, and reports it if it was never in a pair.
 pub fn State.release_left(edit self, id: Id, edit out: List<Outcome<K, L, R>>) {
+  require @lefts.held.has(id)
+
   entry = @lefts.remove(id)
   if not entry.is_matched { out.push(:unmatched_left(entry.item)) }
 }
 
 // Stops holding a right item, and reports it if it was never in a pair.
 pub fn State.release_right(edit self, id: Id, edit out: List<Outcome<K, L, R>>) {
+  require @rights.held.has(id)
+
   entry = @rights.remove(id)
   if not entry.is_matched { out.push(:unmatched_right(entry.item)) }
 }
