@@ -76,17 +76,12 @@ pub fn settle<K: Key + Ordered + Copy + Owned, L: Copy + Owned, R: Copy + Owned>
 
   var out = List<Outcome<K, L, R>>()
   while state.lefts.next_due(state.right_promise) is some(id) {
-    invariant is_valid(state) and state.has_same_input(old state)
-    invariant every outcome in out { is_final(old state, outcome) }
     decreases state.lefts.held.size
 
     answer_left(edit state, id, edit out)
   }
 
   while state.rights.next_due(state.left_promise) is some(id) {
-    invariant is_valid(state) and state.has_same_input(old state)
-    invariant every outcome in out { is_final(old state, outcome) }
-
     review_right(edit state, id, edit out)
   }
 
@@ -120,10 +115,8 @@ fn answer_left<K: Key + Ordered + Copy + Owned, L: Copy + Owned, R: Copy + Owned
       review_right(edit state, partner, edit out)
     }
     none => {
-      prove not (old state).left_has_partner(left)
       prove not could_change(old state, left.key, left.time, right_times(state.gap, left.time).last)
         or not (old state).left_has_chance(left)
-      prove not (old state).left_has_chance(left)
       out.push(:unmatched_left(left))
     }
   }

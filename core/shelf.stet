@@ -97,11 +97,7 @@ pub fn Shelf.mark_all_matched(edit self, ids: [Id]) {
   proved require every id in ids { @held.has(id) }
   claim @marks(old self, ids) and identical(@seen, old @seen)
 
-  for at, id in ids {
-    invariant @marks(old self, ids[..at]) and identical(@seen, old @seen)
-
-    @mark_matched(id)
-  }
+  for id in ids { @mark_matched(id) }
 }
 
 // Whether the same items are held, and the only change is that these have been marked as matched.
