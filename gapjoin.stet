@@ -52,10 +52,13 @@ pub type Join<K: Key + Ordered + Copy + Owned, L: Copy + Owned, R: Copy + Owned>
 }
   claim is_valid(@kind, @state)
   claim @kind is not :all_pairs or all_pairs.is_settled(@state)
+  claim every pub method { @state.gap == old @state.gap and identical(@kind, old @kind) }
 
 // Returns a join that pairs each left item with every right item that has its key and is within
 // the gap.
 pub fn Join.all_pairs(gap: Gap) -> Join<K, L, R> {
+  claim result.kind is :all_pairs and result.state.is_new(gap)
+
   Join { kind: :all_pairs, state: State.new(gap) }
 }
 
@@ -65,6 +68,8 @@ pub fn Join.all_pairs(gap: Gap) -> Join<K, L, R> {
 pub fn Join.nearest<K: Key + Ordered + Copy + Owned, L: Copy + Owned, R: Ordered + Copy + Owned>(
   gap: Gap,
 ) -> Join<K, L, R> {
+  claim result.kind is :nearest(_) and result.state.is_new(gap)
+
   Join.nearest_by(gap, is_less)
 }
 
@@ -72,6 +77,8 @@ pub fn Join.nearest<K: Key + Ordered + Copy + Owned, L: Copy + Owned, R: Ordered
 // has to be an order, as `<` is. Where it prefers neither, the first to arrive wins, so compare
 // something unique, such as an id, if the results mustn't depend on the order of arrival.
 pub fn Join.nearest_by(gap: Gap, take precedes: fn(R, R) -> Bool) -> Join<K, L, R> {
+  claim result.kind is :nearest(_) and result.state.is_new(gap)
+
   Join { kind: :nearest(precedes), state: State.new(gap) }
 }
 

@@ -115,8 +115,8 @@ fn answer_left<K: Key + Ordered + Copy + Owned, L: Copy + Owned, R: Copy + Owned
       review_right(edit state, partner, edit out)
     }
     none => {
-      prove not could_change(old state, left.key, left.time, right_times(state.gap, left.time).last)
-        or not (old state).left_has_chance(left)
+      spec last = right_times(state.gap, left.time).last
+      prove could_change(old state, left.key, left.time, last)
       out.push(:unmatched_left(left))
     }
   }

@@ -59,6 +59,14 @@ pub spec fn State.right_has_chance(self, right: Item<K, R>) -> Bool {
   may_bring(@left_promise, right.time.micros() - @gap.least.micros())
 }
 
+pub spec fn State.is_new(self, gap: Gap) -> Bool {
+  @gap == gap
+    and @lefts.seen.size == 0
+    and @rights.seen.size == 0
+    and @left_promise == :nothing_yet
+    and @right_promise == :nothing_yet
+}
+
 pub spec fn State.has_same_terms(self, was: State<K, L, R>) -> Bool {
   @gap == was.gap and @left_promise == was.left_promise and @right_promise == was.right_promise
 }

@@ -1,5 +1,6 @@
 // A program that uses the package. Each order has to be paid within ten minutes. Orders and
-// payments come on separate feeds, and an item may come up to two minutes behind a newer one.
+// payments come on separate feeds, and an item may come up to two minutes behind a newer one. The
+// payment for D4 breaks that promise.
 
 import gapjoin { Gap, Join, Outcome }
 
