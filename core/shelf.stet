@@ -94,7 +94,7 @@ pub fn Shelf.mark_matched(edit self, id: Id) {
 }
 
 pub fn Shelf.mark_all_matched(edit self, ids: [Id]) {
-  proved require every id in ids { @held.has(id) }
+  require ids.all(id => @held.has(id))
   claim @marks(old self, ids) and identical(@seen, old @seen)
 
   for id in ids { @mark_matched(id) }

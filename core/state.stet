@@ -2,7 +2,7 @@
 
 import ./gap { Gap, allows }
 import ./items { Item, Outcome }
-import ./promise { Promise, may_bring }
+import ./promise { Promise, may_bring, stronger }
 import ./shelf { Id, Shelf }
 
 pub data State<K: Key + Ordered + Copy + Owned, L: Copy + Owned, R: Copy + Owned> {
@@ -20,6 +20,12 @@ pub spec fn fits<K: Key, L, R>(gap: Gap, left: Item<K, L>, right: Item<K, R>) ->
 
 pub fn State.new(gap: Gap) -> State<K, L, R> {
   State { gap, lefts: Shelf.new(), rights: Shelf.new() }
+}
+
+// Adds to what each stream has promised.
+pub fn State.promise(edit self, left: Promise, right: Promise) {
+  @left_promise = stronger(@left_promise, left)
+  @right_promise = stronger(@right_promise, right)
 }
 
 // Stops holding a left item, and reports it if it was never in a pair.
