@@ -61,6 +61,8 @@ pub fn AllPairs.add_left(edit self, item: Item<K, L>) -> List<Outcome<K, L, R>> 
   prove every id in partners { has_pair(pairs, item, @state.rights.seen[id]) }
   @state.rights.mark_all_matched(partners)
   _ = @state.lefts.add(Held { item, is_matched: not partners.is_empty(), deadline: window.last })
+
+  // Only the items that were just marked have gained a partner.
   prove every right in @state.rights.seen {
     @state.right_has_partner(right)
       == ((old @state).right_has_partner(right) or fits(@state.gap, item, right))
@@ -92,6 +94,8 @@ pub fn AllPairs.add_right(edit self, item: Item<K, R>) -> List<Outcome<K, L, R>>
   prove every id in partners { has_pair(pairs, @state.lefts.seen[id], item) }
   @state.lefts.mark_all_matched(partners)
   _ = @state.rights.add(Held { item, is_matched: not partners.is_empty(), deadline: window.last })
+
+  // Only the items that were just marked have gained a partner.
   prove every left in @state.lefts.seen {
     @state.left_has_partner(left)
       == ((old @state).left_has_partner(left) or fits(@state.gap, left, item))
@@ -111,6 +115,10 @@ pub fn AllPairs.settle(edit self) -> List<Outcome<K, L, R>> {
     invariant every outcome in out { (old self).is_final(outcome) }
     decreases @state.lefts.held.size
 
+    // It has no chance left, so it has either been matched or never will be.
+    spec entry = @state.lefts.held[id]
+    prove not (old @state).left_has_chance(entry.item)
+    prove entry.is_matched == (old @state).left_has_partner(entry.item)
     @state.release_left(id, edit out)
   }
 
@@ -120,6 +128,10 @@ pub fn AllPairs.settle(edit self) -> List<Outcome<K, L, R>> {
     invariant every outcome in out { (old self).is_final(outcome) }
     decreases @state.rights.held.size
 
+    // It has no chance left, so it has either been matched or never will be.
+    spec entry = @state.rights.held[id]
+    prove not (old @state).right_has_chance(entry.item)
+    prove entry.is_matched == (old @state).right_has_partner(entry.item)
     @state.release_right(id, edit out)
   }
 

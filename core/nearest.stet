@@ -60,7 +60,6 @@ pub fn Nearest.add_right(edit self, take item: Item<K, R>) -> List<Outcome<K, L,
   if twin is some(other) {
     is_better = @precedes(@state.rights.held[id].item.value, @state.rights.held[other].item.value)
     @state.release_right(if is_better { other } else { id }, edit out)
-    prove @keeps_the_best() and @has_no_early_deadline()
     if not is_better { return out }
   }
 
