@@ -12,3 +12,11 @@
 4. No item is lost. Each one is in a pair or is reported unmatched once, and never both, and no pair is reported twice.
 5. An answer comes out as soon as it's certain, and an item is held only while it can still matter.
 6. If an item breaks its stream's promise, I'm told, and the other results aren't affected.
+
+## Other rules
+- An item that's added twice counts as two items.
+- The order of the answers within one call's list isn't promised, though the same calls always give the same order.
+- Once a stream has ended, it can't be reopened. Its items are refused as late, and its promises do nothing.
+- A nearest partner waits while another right item could arrive at the same time as it, since that one's value might win the tie.
+- `nearest` compares tied values with `<`, which doesn't order a NaN. Then the first to arrive wins, as when `nearest_by` prefers neither.
+- Times count microseconds, as a Moment does. A gap may reach past the last Moment, and an item that waits for a partner there is released when the other stream ends.
