@@ -5,22 +5,35 @@ import ./model { Answer, Event, Kind, Model }
 type Side = left | right
 
 // Runs the package and the model side by side, and compares them after each call.
-type Trial { join: Join<Int, Int, Int>, model: Model, answers: List<Answer> = [] }
+// The model's keys are positions in `keys`.
+type Trial<K: Key + Ordered + Copy + Owned> {
+  join: Join<K, Int, Int>,
+  keys: List<K>,
+  model: Model,
+  answers: List<Answer> = [],
+}
 
 fn at(micros: Int) -> Moment { Moment.epoch() + micros * 1us }
 
-fn Trial.new(kind: Kind, least: Int, most: Int) -> Trial {
+fn by_remainder(a: Int, b: Int) -> Bool { a % 3 < b % 3 }
+
+fn by_remainder_then_greatest(a: Int, b: Int) -> Bool { (a % 3, b) < (b % 3, a) }
+
+fn Trial.new(kind: Kind, least: Int, most: Int, take keys: List<K>) -> Trial<K> {
   gap = Gap { least: least * 1us, most: most * 1us }
-  join: Join<Int, Int, Int> = match kind {
+  join: Join<K, Int, Int> = match kind {
     :all_pairs => Join.all_pairs(gap)
     :nearest => Join.nearest(gap)
+    :nearest_by_greatest => Join.nearest_by(gap, by_remainder_then_greatest)
+    :nearest_by_arrival => Join.nearest_by(gap, by_remainder)
   }
 
-  Trial { join, model: Model { kind, least, most } }
+  Trial { join, keys, model: Model { kind, least, most } }
 }
 
 fn Trial.add(edit self, side: Side, event: Event) {
-  Event { key, time, value } = event
+  Event { time, value, .. } = event
+  key = @keys[event.key]
   match side {
     :left if @model.left_future.has(time) => {
       @model.lefts.push(event)
@@ -60,14 +73,14 @@ fn Trial.finish(edit self) {
 }
 
 // No answer may be early, late or repeated, and no item may be held for too long.
-fn Trial.compare(edit self, outcomes: [Outcome<Int, Int, Int>]) {
+fn Trial.compare(edit self, outcomes: [Outcome<K, Int, Int>]) {
   lefts = @model.lefts
   rights = @model.rights
   for outcome in outcomes {
     @answers.push(match outcome {
-      :pair(a, b) => Answer { left: value_of(a, lefts), right: value_of(b, rights) }
-      :unmatched_left(a) => Answer { left: value_of(a, lefts), right: none }
-      :unmatched_right(b) => Answer { left: none, right: value_of(b, rights) }
+      :pair(a, b) => Answer { left: @value_of(a, lefts), right: @value_of(b, rights) }
+      :unmatched_left(a) => Answer { left: @value_of(a, lefts), right: none }
+      :unmatched_right(b) => Answer { left: none, right: @value_of(b, rights) }
     })
   }
 
@@ -77,8 +90,9 @@ fn Trial.compare(edit self, outcomes: [Outcome<Int, Int, Int>]) {
 }
 
 // An item has to come out as it went in.
-fn value_of(item: Item<Int, Int>, added: [Event]) -> Int {
-  expect added.has(Event { key: item.key, time: item.time.micros(), value: item.value })
+fn Trial.value_of(self, item: Item<K, Int>, added: [Event]) -> Int {
+  expect @keys.find(item.key) is some(key)
+    and added.has(Event { key, time: item.time.micros(), value: item.value })
   item.value
 }
 
@@ -92,7 +106,7 @@ type Offset = Int where -8 <= it <= 8
 type Step = add(Side, SmallKey, SmallTime) | promise(Side, SmallTime) | end(Side)
 
 test "any calls agree with the model" (kind: Kind, a: Offset, b: Offset, steps: List<Step>) {
-  var trial = Trial(kind, min(a, b), max(a, b))
+  var trial = Trial<Int>.new(kind, min(a, b), max(a, b), [0, 1])
   for value, step in steps {
     match step {
       :add(side, key, time) => trial.add(side, Event { key, time, value })
@@ -106,10 +120,10 @@ test "any calls agree with the model" (kind: Kind, a: Offset, b: Offset, steps: 
 
 // Generated steps soon end a stream or make its items late. Here each stream moves on a little at a
 // time, and its items arrive out of order, so that many are held at once.
-test "streams that move on gradually agree with the model" {
-  var rng = random.new(each(0..300))
+fn run_gradual_streams<K: Key + Ordered + Copy + Owned>(kind: Kind, seed: u64, take keys: List<K>) {
+  var rng = random.new(seed)
   least = rng.below(25) - 15
-  var trial = Trial(each(Kind.all), least, least + rng.below(20)), promised = [0, 0]
+  var trial = Trial<K>.new(kind, least, least + rng.below(20), keys), promised = [0, 0]
   for serial in 0..60 {
     side = Side.all[rng.below(2)]
     edit earliest = promised[Int(side)]
@@ -119,15 +133,36 @@ test "streams that move on gradually agree with the model" {
     } else {
       // Values are unique, but aren't in the order of arrival.
       value = rng.below(10) * 100 + serial
-      trial.add(side, Event { key: rng.below(2), time: earliest - 1 + rng.below(14), value })
+      key = rng.below(keys.size)
+      trial.add(side, Event { key, time: earliest - 1 + rng.below(14), value })
     }
   }
 
   trial.finish()
 }
 
+test "streams that move on gradually agree with the model" {
+  run_gradual_streams<Int>(each(Kind.all), u64(each(0..300)), [0, 1])
+}
+
+// In this test and the next, the first key shares one part with each of the others.
+test "a key can be a tuple" {
+  keys: List<(Text, Int)> = [("b", 1), ("b", 0), ("a", 1)]
+  run_gradual_streams(each(Kind.all), u64(each(0..20)), keys)
+}
+
+data Account { bank: Text, number: Int }
+
+Account is Ordered
+
+test "a key can be a record" {
+  keys = [("b", 1), ("b", 0), ("a", 1)].map(((bank, number)) => Account { bank, number })
+  run_gradual_streams(each(Kind.all), u64(each(0..20)), keys)
+}
+
 test "the same items give the same answers in any order, under the tightest promises" {
-  kind = each(Kind.all)
+  // The other kind leaves some ties to the order of arrival.
+  kind = each(Kind.all_pairs, :nearest, :nearest_by_greatest)
   var rng = random.new(each(0..40))
   least = rng.below(13) - 8
   most = least + rng.below(10)
@@ -138,7 +173,7 @@ test "the same items give the same answers in any order, under the tightest prom
   var results = Set<List<Answer>>()
   for _ in 0..6 {
     rng.shuffle(edit arrivals)
-    var trial = Trial(kind, least, most)
+    var trial = Trial<Int>.new(kind, least, most, [0, 1])
     for position, (side, event) in arrivals {
       trial.add(side, event)
       to_come = arrivals[position + 1..].filter(arrival => arrival.0 == side)

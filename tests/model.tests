@@ -9,7 +9,9 @@ pub data Event { key: Int, time: Int, value: Int }
 // The values of a pair, or of one item that's unmatched.
 pub data Answer { left: Int?, right: Int? }
 
-pub type Kind = all_pairs | nearest
+// The last two are made with `nearest_by`, and give a tie to the value with the lesser remainder
+// by 3. If those are equal too, one takes the greater value, and the other the first to arrive.
+pub type Kind = all_pairs | nearest | nearest_by_greatest | nearest_by_arrival
 
 pub data Model {
   kind: Kind,
@@ -31,12 +33,21 @@ fn Model.fits(self, left: Event, right: Event) -> Bool {
 
 fn Model.partners(self, left: Event, rights: [Event]) -> List<Event> {
   var partners = rights.filter(right => @fits(left, right))
-  if @kind is :nearest {
-    partners.sort_by(right => ((right.time - left.time).abs(), right.time, right.value))
+  if @kind is not :all_pairs {
+    partners.sort_by(right => ((right.time - left.time).abs(), right.time, @rank(right.value)))
     partners.truncate(1)
   }
 
   partners
+}
+
+// The lesser rank wins a tie. The sort is stable, so equal ranks stay in the order of arrival.
+fn Model.rank(self, value: Int) -> (Int, Int) {
+  match @kind {
+    :all_pairs | :nearest => (value, 0)
+    :nearest_by_greatest => (value % 3, -value)
+    :nearest_by_arrival => (value % 3, 0)
+  }
 }
 
 // Whether a right item could arrive and be its partner, even with a value that wins every tie.
@@ -59,7 +70,9 @@ fn Model.has_partner(self, left: Event, right: Event) -> Bool {
 }
 
 // Whether the partner that it has now could still be replaced.
-fn Model.is_provisional(self, left: Event) -> Bool { @kind is :nearest and @left_can_matter(left) }
+fn Model.is_provisional(self, left: Event) -> Bool {
+  @kind is not :all_pairs and @left_can_matter(left)
+}
 
 pub fn Model.held_left(self) -> Int { @lefts.count(left => @left_can_matter(left)) }
 
