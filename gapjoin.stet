@@ -68,6 +68,8 @@ pub fn Join.all_pairs(gap: Gap) -> Join<K, L, R> {
 pub fn Join.nearest<K: Key + Ordered + Copy + Owned, L: Copy + Owned, R: Ordered + Copy + Owned>(
   gap: Gap,
 ) -> Join<K, L, R> {
+  claim result.kind is :nearest(_) and result.state().is_new(gap)
+
   Join.nearest_by(gap, is_less)
 }
 
@@ -136,6 +138,7 @@ pub fn Join.add_right(edit self, take key: K, time: Moment, take value: R) -> Li
 // Promises that no more left items will be older than `earliest`, whatever their key, and returns
 // the answers that this makes certain. A promise that's weaker than an earlier one does nothing.
 pub fn Join.promise_left(edit self, earliest: Moment) -> List<Outcome<K, L, R>> {
+  claim @state().has_same_items((old self).state())
   claim @are_final(result) and @right_promise() == (old self).right_promise()
   claim every time: Int {
     may_bring(@left_promise(), time)
@@ -147,6 +150,7 @@ pub fn Join.promise_left(edit self, earliest: Moment) -> List<Outcome<K, L, R>> 
 
 // Makes the same promise as `promise_left`, for the right stream.
 pub fn Join.promise_right(edit self, earliest: Moment) -> List<Outcome<K, L, R>> {
+  claim @state().has_same_items((old self).state())
   claim @are_final(result) and @left_promise() == (old self).left_promise()
   claim every time: Int {
     may_bring(@right_promise(), time)
@@ -158,6 +162,7 @@ pub fn Join.promise_right(edit self, earliest: Moment) -> List<Outcome<K, L, R>>
 
 // Promises that there are no more left items, and returns the answers that this makes certain.
 pub fn Join.end_left(edit self) -> List<Outcome<K, L, R>> {
+  claim @state().has_same_items((old self).state())
   claim @are_final(result)
   claim @left_promise() == :ended and @right_promise() == (old self).right_promise()
 
@@ -166,6 +171,7 @@ pub fn Join.end_left(edit self) -> List<Outcome<K, L, R>> {
 
 // Promises that there are no more right items, and returns the answers that this makes certain.
 pub fn Join.end_right(edit self) -> List<Outcome<K, L, R>> {
+  claim @state().has_same_items((old self).state())
   claim @are_final(result)
   claim @right_promise() == :ended and @left_promise() == (old self).left_promise()
 
@@ -174,6 +180,7 @@ pub fn Join.end_right(edit self) -> List<Outcome<K, L, R>> {
 
 // Ends both streams, and returns all the answers that are still owed.
 pub fn Join.finish(edit self) -> List<Outcome<K, L, R>> {
+  claim @state().has_same_items((old self).state())
   claim @are_final(result) and @left_promise() == :ended and @right_promise() == :ended
 
   @end_left() + @end_right()

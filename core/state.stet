@@ -77,10 +77,12 @@ pub spec fn State.has_same_terms(self, was: State<K, L, R>) -> Bool {
   @gap == was.gap and @left_promise == was.left_promise and @right_promise == was.right_promise
 }
 
+pub spec fn State.has_same_items(self, was: State<K, L, R>) -> Bool {
+  identical(@lefts.seen, was.lefts.seen) and identical(@rights.seen, was.rights.seen)
+}
+
 pub spec fn State.has_same_input(self, was: State<K, L, R>) -> Bool {
-  @has_same_terms(was)
-    and identical(@lefts.seen, was.lefts.seen)
-    and identical(@rights.seen, was.rights.seen)
+  @has_same_terms(was) and @has_same_items(was)
 }
 
 pub spec fn State.only_gained_left(self, was: State<K, L, R>, item: Item<K, L>) -> Bool {

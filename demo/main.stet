@@ -7,6 +7,8 @@ import gapjoin { Gap, Join, Outcome }
 data Order { product: Text }
 data Payment { dollars: Int }
 
+Payment is Ordered
+
 type Message = order(Text, Order) | payment(Text, Payment)
 
 const max_disorder = 2m
@@ -49,6 +51,17 @@ fn report(outcomes: [Outcome<Text, Order, Payment>]) {
   }
 }
 
+// A nearest join gives an order just one payment, so a second one shows up as unmatched. Stet only
+// proves the claim on `Join.nearest` if each program in this package calls it.
+fn find_double_payment() {
+  var join = Join<Text, Order, Payment>.nearest(Gap.right_after(10m))
+  start = Moment.epoch()
+  report(join.add_left("F6", start, Order { product: "jug" }))
+  report(join.add_right("F6", start + 3m, Payment { dollars: 13 }))
+  report(join.add_right("F6", start + 1m, Payment { dollars: 12 }))
+  report(join.finish())
+}
+
 fn main() {
   var join = Join<Text, Order, Payment>.all_pairs(Gap.right_after(10m))
   for (minute, message) in messages() {
@@ -62,4 +75,7 @@ fn main() {
 
   Console.print("both feeds have ended")
   report(join.finish())
+
+  Console.print("with one payment for each order:")
+  find_double_payment()
 }

@@ -2,7 +2,7 @@ import system { FakeStdout }
 
 test "each order and payment is accounted for" {
   var stdout = FakeStdout.new()
-  with Console = edit stdout { main() }
+  with Console = edit stdout { expect main() == 0 }
   expect stdout.out.utf8_lossy().lines() == [
     "B2: $15 paid for the teapot",
     "A1: $40 paid for the kettle",
@@ -12,5 +12,8 @@ test "each order and payment is accounted for" {
     "C3: $9 matches no order",
     "both feeds have ended",
     "E5: the mug wasn't paid for in time",
+    "with one payment for each order:",
+    "F6: $13 matches no order",
+    "F6: $12 paid for the jug",
   ]
 }
