@@ -48,6 +48,7 @@ type Kind<K: Key + Ordered + Copy + Owned, L: Copy + Owned, R: Copy + Owned> =
 pub type Join<K: Key + Ordered + Copy + Owned, L: Copy + Owned, R: Copy + Owned> {
   kind: Kind<K, L, R>,
 }
+  claim @state().outbox.pending.is_empty()
   claim @kind is not :all_pairs(join) or join.is_settled()
   claim every pub method {
     @state().gap == (old self).state().gap
@@ -90,7 +91,9 @@ pub fn Join.add_left(edit self, take key: K, time: Moment, take value: L) -> Lis
   claim fails == not may_bring((old self).left_promise(), time.micros())
   claim if fails { identical(self, old self) }
   claim if succeeds {
-    @state().only_gained_left((old self).state(), added) and @are_final(result)
+    @state().only_gained_left((old self).state(), added)
+      and @has_returned(old self, result)
+      and @are_final(result)
   }
 
   claim if succeeds and @kind is :all_pairs(_) {
@@ -102,7 +105,10 @@ pub fn Join.add_left(edit self, take key: K, time: Moment, take value: L) -> Lis
   refuse_if_late(time, @left_promise())
   item = Item { key, time, value }
   match edit @kind {
-    :all_pairs(join) => join.add_left(item) + join.settle()
+    :all_pairs(join) => {
+      join.add_left(item)
+      join.settle()
+    }
     :nearest(join) => {
       join.add_left(item)
       join.settle()
@@ -118,7 +124,9 @@ pub fn Join.add_right(edit self, take key: K, time: Moment, take value: R) -> Li
   claim fails == not may_bring((old self).right_promise(), time.micros())
   claim if fails { identical(self, old self) }
   claim if succeeds {
-    @state().only_gained_right((old self).state(), added) and @are_final(result)
+    @state().only_gained_right((old self).state(), added)
+      and @has_returned(old self, result)
+      and @are_final(result)
   }
 
   claim if succeeds and @kind is :all_pairs(_) {
@@ -130,15 +138,21 @@ pub fn Join.add_right(edit self, take key: K, time: Moment, take value: R) -> Li
   refuse_if_late(time, @right_promise())
   item = Item { key, time, value }
   match edit @kind {
-    :all_pairs(join) => join.add_right(item) + join.settle()
-    :nearest(join) => join.add_right(item) + join.settle()
+    :all_pairs(join) => {
+      join.add_right(item)
+      join.settle()
+    }
+    :nearest(join) => {
+      join.add_right(item)
+      join.settle()
+    }
   }
 }
 
 // Promises that no more left items will be older than `earliest`, whatever their key, and returns
 // the answers that this makes certain. A promise that's weaker than an earlier one does nothing.
 pub fn Join.promise_left(edit self, earliest: Moment) -> List<Outcome<K, L, R>> {
-  claim @state().has_same_items((old self).state())
+  claim @state().has_same_items((old self).state()) and @has_returned(old self, result)
   claim @are_final(result) and @right_promise() == (old self).right_promise()
   claim every time: Int {
     may_bring(@left_promise(), time)
@@ -150,7 +164,7 @@ pub fn Join.promise_left(edit self, earliest: Moment) -> List<Outcome<K, L, R>> 
 
 // Makes the same promise as `promise_left`, for the right stream.
 pub fn Join.promise_right(edit self, earliest: Moment) -> List<Outcome<K, L, R>> {
-  claim @state().has_same_items((old self).state())
+  claim @state().has_same_items((old self).state()) and @has_returned(old self, result)
   claim @are_final(result) and @left_promise() == (old self).left_promise()
   claim every time: Int {
     may_bring(@right_promise(), time)
@@ -162,7 +176,7 @@ pub fn Join.promise_right(edit self, earliest: Moment) -> List<Outcome<K, L, R>>
 
 // Promises that there are no more left items, and returns the answers that this makes certain.
 pub fn Join.end_left(edit self) -> List<Outcome<K, L, R>> {
-  claim @state().has_same_items((old self).state())
+  claim @state().has_same_items((old self).state()) and @has_returned(old self, result)
   claim @are_final(result)
   claim @left_promise() == :ended and @right_promise() == (old self).right_promise()
 
@@ -171,7 +185,7 @@ pub fn Join.end_left(edit self) -> List<Outcome<K, L, R>> {
 
 // Promises that there are no more right items, and returns the answers that this makes certain.
 pub fn Join.end_right(edit self) -> List<Outcome<K, L, R>> {
-  claim @state().has_same_items((old self).state())
+  claim @state().has_same_items((old self).state()) and @has_returned(old self, result)
   claim @are_final(result)
   claim @right_promise() == :ended and @left_promise() == (old self).left_promise()
 
@@ -180,7 +194,7 @@ pub fn Join.end_right(edit self) -> List<Outcome<K, L, R>> {
 
 // Ends both streams, and returns all the answers that are still owed.
 pub fn Join.finish(edit self) -> List<Outcome<K, L, R>> {
-  claim @state().has_same_items((old self).state())
+  claim @state().has_same_items((old self).state()) and @has_returned(old self, result)
   claim @are_final(result) and @left_promise() == :ended and @right_promise() == :ended
 
   @end_left() + @end_right()
@@ -222,6 +236,12 @@ fn Join.state(self) -> read State<K, L, R> {
     :all_pairs(join) => join.state
     :nearest(join) => join.state
   }
+}
+
+// Whether these are all the answers that have been reported since then. So what State claims about
+// its outbox is true of what the caller has been given.
+spec fn Join.has_returned(self, was: Join<K, L, R>, outcomes: [Outcome<K, L, R>]) -> Bool {
+  identical(@state().outbox.outcomes, was.state().outbox.outcomes + outcomes)
 }
 
 // Whether these answers are true of the items so far, and stay true whatever else arrives.

@@ -4,9 +4,8 @@
 // which a partner can lie.
 
 import ./gap { Gap, left_times, right_times }
-import ./items { Item, Outcome, has_pair }
+import ./items { Item, Outcome }
 import ./promise { Promise, has_passed }
-import ./shelf { Held }
 import ./state { State, fits }
 
 pub type AllPairs<K: Key + Ordered + Copy + Owned, L: Copy + Owned, R: Copy + Owned> {
@@ -38,104 +37,47 @@ pub fn AllPairs.new(gap: Gap) -> AllPairs<K, L, R> {
 
 pub fn AllPairs.promise(edit self, left: Promise, right: Promise) { @state.promise(left, right) }
 
-// Returns the pairs that a new left item makes.
-pub fn AllPairs.add_left(edit self, item: Item<K, L>) -> List<Outcome<K, L, R>> {
+// Adds a left item, and reports the pairs that it makes.
+pub fn AllPairs.add_left(edit self, take item: Item<K, L>) {
   require not has_passed(@state.left_promise, item.time.micros())
-  claim @state.only_gained_left(old @state, item)
-  claim every outcome in result {
-    outcome is :pair(left, right) and fits(@state.gap, left, right)
-  }
-
-  claim every right in @state.rights.seen {
-    if fits(@state.gap, item, right) { has_pair(result, item, right) }
-  }
+  claim @state.only_gained_left(old @state, old item)
 
   window = right_times(@state.gap, item.time)
   partners = @state.rights.all_in(item.key, window)
-  pairs: List<Outcome<K, L, R>> = partners.map(id => :pair(item, @state.rights.held[id].item))
-  prove every id, right in @state.rights.seen { partners.has(id) == fits(@state.gap, item, right) }
-  prove partners.is_empty() != @state.left_has_partner(item) by {
-    if partners.first() is some(id) { prove fits(@state.gap, item, @state.rights.seen[id]) }
-  }
-
-  prove every id in partners { has_pair(pairs, item, @state.rights.seen[id]) }
-  @state.rights.mark_all_matched(partners)
-  _ = @state.lefts.add(Held { item, is_matched: not partners.is_empty(), deadline: window.last })
-
-  // Only the items that were just marked have gained a partner.
-  prove every right in @state.rights.seen {
-    @state.right_has_partner(right)
-      == ((old @state).right_has_partner(right) or fits(@state.gap, item, right))
-  }
-
-  pairs
+  id = @state.add_left(item, window.last)
+  for partner in partners { @state.pair(id, partner) }
 }
 
-// Returns the pairs that a new right item makes.
-pub fn AllPairs.add_right(edit self, item: Item<K, R>) -> List<Outcome<K, L, R>> {
+// Adds a right item, and reports the pairs that it makes.
+pub fn AllPairs.add_right(edit self, take item: Item<K, R>) {
   require not has_passed(@state.right_promise, item.time.micros())
-  claim @state.only_gained_right(old @state, item)
-  claim every outcome in result {
-    outcome is :pair(left, right) and fits(@state.gap, left, right)
-  }
-
-  claim every left in @state.lefts.seen {
-    if fits(@state.gap, left, item) { has_pair(result, left, item) }
-  }
+  claim @state.only_gained_right(old @state, old item)
 
   window = left_times(@state.gap, item.time)
   partners = @state.lefts.all_in(item.key, window)
-  pairs: List<Outcome<K, L, R>> = partners.map(id => :pair(@state.lefts.held[id].item, item))
-  prove every id, left in @state.lefts.seen { partners.has(id) == fits(@state.gap, left, item) }
-  prove partners.is_empty() != @state.right_has_partner(item) by {
-    if partners.first() is some(id) { prove fits(@state.gap, @state.lefts.seen[id], item) }
-  }
-
-  prove every id in partners { has_pair(pairs, @state.lefts.seen[id], item) }
-  @state.lefts.mark_all_matched(partners)
-  _ = @state.rights.add(Held { item, is_matched: not partners.is_empty(), deadline: window.last })
-
-  // Only the items that were just marked have gained a partner.
-  prove every left in @state.lefts.seen {
-    @state.left_has_partner(left)
-      == ((old @state).left_has_partner(left) or fits(@state.gap, left, item))
-  }
-
-  pairs
+  id = @state.add_right(item, window.last)
+  for partner in partners { @state.pair(partner, id) }
 }
 
-// Releases each item that can't get another partner.
+// Releases each item that can't get another partner, and returns the answers since the last call.
 pub fn AllPairs.settle(edit self) -> List<Outcome<K, L, R>> {
   claim @state.has_same_input(old @state) and @is_settled()
+  claim @state.has_delivered(old @state, result)
   claim every outcome in result { @is_final(outcome) }
 
-  var out = List<Outcome<K, L, R>>()
   while @state.lefts.next_due(@state.right_promise) is some(id) {
-    invariant @state.has_same_input(old @state)
-    invariant every outcome in out { (old self).is_final(outcome) }
     decreases @state.lefts.held.size
 
-    // It has no chance left, so it has either been matched or never will be.
-    spec entry = @state.lefts.held[id]
-    prove not (old @state).left_has_chance(entry.item)
-    prove entry.is_matched == (old @state).left_has_partner(entry.item)
-    @state.release_left(id, edit out)
+    @state.release_left(id)
   }
 
-  spec lefts = @state.lefts
   while @state.rights.next_due(@state.left_promise) is some(id) {
-    invariant @state.has_same_input(old @state) and identical(@state.lefts, lefts)
-    invariant every outcome in out { (old self).is_final(outcome) }
     decreases @state.rights.held.size
 
-    // It has no chance left, so it has either been matched or never will be.
-    spec entry = @state.rights.held[id]
-    prove not (old @state).right_has_chance(entry.item)
-    prove entry.is_matched == (old @state).right_has_partner(entry.item)
-    @state.release_right(id, edit out)
+    @state.release_right(id)
   }
 
-  out
+  @state.deliver()
 }
 
 // Whether an answer is true of the items so far, and stays true whatever else arrives.

@@ -9,6 +9,29 @@ pub type Outcome<K, L, R> =
   | unmatched_left(Item<K, L>)
   | unmatched_right(Item<K, R>)
 
+// An outcome in terms of its items' positions in their streams. Unlike an Outcome, it tells apart
+// two items that are equal, so the claims can count each one's answers.
+pub spec type Answer = pair(Int, Int) | unmatched_left(Int) | unmatched_right(Int)
+
+// Whether an outcome holds exactly the items at an answer's positions.
+pub spec fn stands_for<K, L, R>(
+  outcome: Outcome<K, L, R>,
+  answer: Answer,
+  lefts: [Item<K, L>],
+  rights: [Item<K, R>],
+) -> Bool {
+  match (outcome, answer) {
+    (:pair(a, b), :pair(left, right)) => is_at(lefts, left, a) and is_at(rights, right, b)
+    (:unmatched_left(a), :unmatched_left(left)) => is_at(lefts, left, a)
+    (:unmatched_right(b), :unmatched_right(right)) => is_at(rights, right, b)
+    else => false
+  }
+}
+
+spec fn is_at<K, V>(items: [Item<K, V>], position: Int, item: Item<K, V>) -> Bool {
+  0 <= position < items.size and identical(items[position], item)
+}
+
 // Whether these two items are reported as a pair.
 pub spec fn has_pair<K, L, R>(
   outcomes: [Outcome<K, L, R>],

@@ -17,7 +17,7 @@ import ./gap { Gap, Micros, Span, all_time, allows, right_times }
 import ./items { Item, Outcome }
 import ./nearness { beats, last_chance, prefers, takes_later, territory }
 import ./promise { Promise, has_passed, may_bring }
-import ./shelf { Held, Id, Shelf }
+import ./shelf { Id, Shelf }
 import ./state { State, fits }
 
 pub type Nearest<K: Key + Ordered + Copy + Owned, L: Copy + Owned, R: Copy + Owned> {
@@ -40,93 +40,72 @@ pub fn Nearest.add_left(edit self, take item: Item<K, L>) {
   claim @state.only_gained_left(old @state, old item)
 
   deadline = @left_deadline(item.key, item.time)
-  _ = @state.lefts.add(Held { item, deadline })
+  _ = @state.add_left(item, deadline)
 }
 
-// Returns the right items that can't be chosen now that this one has come, which may include it.
-pub fn Nearest.add_right(edit self, take item: Item<K, R>) -> List<Outcome<K, L, R>> {
+// Adds a right item, and releases those that can't be chosen now that it has come. It may be one.
+pub fn Nearest.add_right(edit self, take item: Item<K, R>) {
   claim @state.only_gained_right(old @state, old item)
-  claim every outcome in result { outcome is :unmatched_right(_) }
 
   key = item.key
   time = item.time
   twin = @state.rights.first_in(key, Span { first: time.micros(), last: time.micros() })
-  id = @state.rights.add(Held { item })
-  var out = List<Outcome<K, L, R>>()
+  id = @state.add_right(item, none)
   prove @keeps_the_best() and @has_no_early_deadline()
 
   // Of two with the same key and time, every left item would choose the same one. Neither has been
   // chosen yet, because no answer is given while an item could still arrive to tie with it.
   if twin is some(other) {
     is_better = @precedes(@state.rights.held[id].item.value, @state.rights.held[other].item.value)
-    @state.release_right(if is_better { other } else { id }, edit out)
-    if not is_better { return out }
+    @state.release_right(if is_better { other } else { id })
+    if not is_better { return }
   }
 
   (before, after) = neighbors(@state.rights, key, time)
-  if before is some(neighbor) { @review_right(neighbor, edit out) }
-  @review_right(id, edit out)
-  if after is some(neighbor) { @review_right(neighbor, edit out) }
+  if before is some(neighbor) { @review_right(neighbor) }
+  @review_right(id)
+  if after is some(neighbor) { @review_right(neighbor) }
   @update_earliest_left(key)
-  out
 }
 
 // Answers each left item that can't get a better partner, and releases each right item that can't
-// be chosen any more.
+// be chosen any more. Returns the answers since the last call.
 pub fn Nearest.settle(edit self) -> List<Outcome<K, L, R>> {
   claim @state.has_same_input(old @state)
+  claim @state.has_delivered(old @state, result)
   claim every outcome in result { @is_final(outcome) }
 
-  var out = List<Outcome<K, L, R>>()
   while @state.lefts.next_due(@state.right_promise) is some(id) {
     decreases @state.lefts.held.size
 
-    @answer_left(id, edit out)
+    @answer_left(id)
   }
 
-  while @state.rights.next_due(@state.left_promise) is some(id) { @review_right(id, edit out) }
+  while @state.rights.next_due(@state.left_promise) is some(id) { @review_right(id) }
 
-  out
+  @state.deliver()
 }
 
-fn Nearest.answer_left(edit self, id: Id, edit out: List<Outcome<K, L, R>>) {
+fn Nearest.answer_left(edit self, id: Id) {
   require @state.lefts.held.has(id)
   require @state.lefts.held[id].deadline is some(time) and has_passed(@state.right_promise, time)
   claim @state.has_same_input(old @state)
   claim @state.lefts.held.size < old @state.lefts.held.size
-  claim out.size >= (old out).size and identical(out[..(old out).size], old out)
-  claim every at in (old out).size..out.size { (old self).is_final(out[at]) }
 
-  left = @state.lefts.remove(id).item
-  best = @best_partner(left.key, left.time)
-  prove @keeps_the_best() and @has_no_early_deadline()
-  match best {
-    some(partner) => {
-      right = @state.rights.held[partner].item
-      prove (old self).is_nearest(left, right)
-      prove (old self).is_unbeatable(left, right)
-      out.push(:pair(left, right))
-      @state.rights.mark_matched(partner)
-      prove @keeps_the_best() and @has_no_early_deadline()
-      @review_right(partner, edit out)
-    }
-    none => {
-      spec last = right_times(@state.gap, left.time).last
-      prove (old self).could_change(left.key, left.time, last)
-      out.push(:unmatched_left(left))
-    }
-  }
-
-  @update_earliest_left(left.key)
+  left = @state.lefts.held[id].item
+  key = copy left.key
+  best = @best_partner(key, left.time)
+  if best is some(partner) { @state.pair(id, partner) }
+  @state.release_left(id)
+  if best is some(partner) { @review_right(partner) }
+  @update_earliest_left(key)
 }
 
-fn Nearest.review_right(edit self, id: Id, edit out: List<Outcome<K, L, R>>) {
+fn Nearest.review_right(edit self, id: Id) {
   require @state.rights.held.has(id)
   claim @state.has_same_input(old @state)
   claim identical(@state.lefts, old @state.lefts)
     and @state.rights.differs_only_at(old @state.rights, id)
-  claim identical(out, old out)
-    or identical(out, old out + [:unmatched_right((old @state).rights.held[id].item)])
 
   right = @state.rights.held[id].item
   (before, after) = neighbors(@state.rights, right.key, right.time)
@@ -138,12 +117,12 @@ fn Nearest.review_right(edit self, id: Id, edit out: List<Outcome<K, L, R>>) {
   )
 
   if not has_passed(@state.left_promise, span.last) {
-    @state.rights.set_deadline(id, span.last)
+    @state.set_right_deadline(id, span.last)
   } else if @state.lefts.first_in(right.key, span) is not none {
-    @state.rights.set_deadline(id, none)
+    @state.set_right_deadline(id, none)
   } else {
     prove every left: Int { not @is_waiting(right.key, left) or not span.has(left) }
-    @state.release_right(id, edit out)
+    @state.release_right(id)
   }
 }
 
@@ -153,7 +132,7 @@ fn Nearest.update_earliest_left(edit self, key: K) {
 
   id = @state.lefts.first_in(key, all_time) else return
   deadline = @left_deadline(key, @state.lefts.time_of(id))
-  @state.lefts.set_deadline(id, deadline)
+  @state.set_left_deadline(id, deadline)
 }
 
 fn Nearest.left_deadline(self, key: K, time: Moment) -> Micros {

@@ -53,6 +53,9 @@ pub spec fn Shelf.differs_only_at(self, was: Shelf<K, V>, id: Id) -> Bool {
   }
 }
 
+// Whether an item with this id was added, and is no longer held.
+pub spec fn Shelf.has_released(self, id: Int) -> Bool { 0 <= id < @seen.size and not @held.has(id) }
+
 pub fn Shelf.new() -> Shelf<K, V> {
   claim result.held.is_empty() and result.seen.size == 0
 
@@ -85,26 +88,19 @@ pub fn Shelf.remove(edit self, id: Id) -> Held<K, V> {
   entry
 }
 
-pub fn Shelf.mark_matched(edit self, id: Id) {
+// Returns a copy of the item, for the pair that it's in.
+pub fn Shelf.mark_matched<K: Key + Ordered + Copy + Owned, V: Copy + Owned>(
+  edit self,
+  id: Id,
+) -> Item<K, V> {
   require @held.has(id)
   claim identical(@held.get(id), some(Held { ..(old @held)[id], is_matched: true }))
   claim @differs_only_at(old self, id) and identical(@seen, old @seen)
+  claim identical(result, @seen[id]) and @held.size == old @held.size
 
-  @held[id].is_matched = true
-}
-
-pub fn Shelf.mark_all_matched(edit self, ids: [Id]) {
-  require ids.all(id => @held.has(id))
-  claim @marks(old self, ids) and identical(@seen, old @seen)
-
-  for id in ids { @mark_matched(id) }
-}
-
-// Whether the same items are held, and the only change is that these have been marked as matched.
-pub spec fn Shelf.marks(self, was: Shelf<K, V>, ids: [Id]) -> Bool {
-  (every id, _ in @held { was.held.has(id) }) and every id, entry in was.held {
-    identical(@held.get(id), some(Held { ..entry, is_matched: entry.is_matched or ids.has(id) }))
-  }
+  edit entry = @held[id]
+  entry.is_matched = true
+  entry.item
 }
 
 pub fn Shelf.set_deadline(edit self, id: Id, deadline: Micros?) {

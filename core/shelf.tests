@@ -49,7 +49,7 @@ test "an item with no deadline is never due" {
 test "a removed item leaves nothing behind" {
   var shelf = Shelf<Text, ()>.new()
   id = shelf.add(entry("a", 0, deadline: 9))
-  shelf.mark_matched(id)
+  expect shelf.mark_matched(id).key == "a"
   expect shelf.remove(id).is_matched
   expect shelf.held.is_empty() and shelf.by_key.is_empty() and shelf.by_deadline.is_empty()
 }

@@ -1,17 +1,23 @@
-// What every kind of join keeps.
+// What every kind of join keeps. All items and answers pass through here, so this is where it's
+// proved that no item is lost. Each kind of join only decides what to pair and when to release.
 
-import ./gap { Gap, allows }
-import ./items { Item, Outcome }
+import ./gap { Gap, Micros, allows }
+import ./items { Answer, Item, Outcome, stands_for }
+import ./outbox { Outbox }
 import ./promise { Promise, may_bring, stronger }
-import ./shelf { Id, Shelf }
+import ./shelf { Held, Id, Shelf }
 
-pub data State<K: Key + Ordered + Copy + Owned, L: Copy + Owned, R: Copy + Owned> {
-  gap: Gap,
-  lefts: Shelf<K, L>,
-  rights: Shelf<K, R>,
-  left_promise: Promise = :nothing_yet,
-  right_promise: Promise = :nothing_yet,
+pub type State<K: Key + Ordered + Copy + Owned, L: Copy + Owned, R: Copy + Owned> {
+  pub readonly gap: Gap,
+  pub readonly lefts: Shelf<K, L>,
+  pub readonly rights: Shelf<K, R>,
+  pub readonly left_promise: Promise = :nothing_yet,
+  pub readonly right_promise: Promise = :nothing_yet,
+  pub readonly outbox: Outbox<K, L, R>,
 }
+  claim @reports_what_was_added()
+  claim @accounts_for_lefts()
+  claim @accounts_for_rights()
 
 // Whether two items may be partners.
 pub spec fn fits<K: Key, L, R>(gap: Gap, left: Item<K, L>, right: Item<K, R>) -> Bool {
@@ -19,7 +25,9 @@ pub spec fn fits<K: Key, L, R>(gap: Gap, left: Item<K, L>, right: Item<K, R>) ->
 }
 
 pub fn State.new(gap: Gap) -> State<K, L, R> {
-  State { gap, lefts: Shelf.new(), rights: Shelf.new() }
+  claim result.is_new(gap)
+
+  State { gap, lefts: Shelf.new(), rights: Shelf.new(), outbox: Outbox.new() }
 }
 
 // Adds to what each stream has promised.
@@ -28,23 +36,95 @@ pub fn State.promise(edit self, left: Promise, right: Promise) {
   @right_promise = stronger(@right_promise, right)
 }
 
-// Stops holding a left item, and reports it if it was never in a pair.
-pub fn State.release_left(edit self, id: Id, edit out: List<Outcome<K, L, R>>) {
+pub fn State.add_left(edit self, take item: Item<K, L>, deadline: Micros?) -> Id {
+  @lefts.add(Held { item, deadline })
+}
+
+pub fn State.add_right(edit self, take item: Item<K, R>, deadline: Micros?) -> Id {
+  @rights.add(Held { item, deadline })
+}
+
+pub fn State.set_left_deadline(edit self, id: Id, deadline: Micros?) {
   require @lefts.held.has(id)
 
+  @lefts.set_deadline(id, deadline)
+}
+
+pub fn State.set_right_deadline(edit self, id: Id, deadline: Micros?) {
+  require @rights.held.has(id)
+
+  @rights.set_deadline(id, deadline)
+}
+
+// Reports two held items as a pair.
+pub fn State.pair(edit self, left: Id, right: Id) {
+  require @lefts.held.has(left) and @rights.held.has(right)
+
+  outcome: Outcome<K, L, R> = :pair(@lefts.mark_matched(left), @rights.mark_matched(right))
+  @outbox.push(outcome, proof_only(:pair(left, right)))
+}
+
+// Stops holding a left item, and reports it if it was never in a pair.
+pub fn State.release_left(edit self, id: Id) {
+  require @lefts.held.has(id)
+  claim @lefts.held.size < old @lefts.held.size
+
   entry = @lefts.remove(id)
-  if not entry.is_matched { out.push(:unmatched_left(entry.item)) }
+  if not entry.is_matched {
+    @outbox.push(:unmatched_left(entry.item), proof_only(:unmatched_left(id)))
+  }
 }
 
 // Stops holding a right item, and reports it if it was never in a pair.
-pub fn State.release_right(edit self, id: Id, edit out: List<Outcome<K, L, R>>) {
+pub fn State.release_right(edit self, id: Id) {
   require @rights.held.has(id)
+  claim @rights.held.size < old @rights.held.size
 
   entry = @rights.remove(id)
-  if not entry.is_matched { out.push(:unmatched_right(entry.item)) }
+  if not entry.is_matched {
+    @outbox.push(:unmatched_right(entry.item), proof_only(:unmatched_right(id)))
+  }
 }
 
+// Returns the answers that have been reported since the last call of this.
+pub fn State.deliver(edit self) -> List<Outcome<K, L, R>> { @outbox.deliver() }
+
 // The rest of this file defines terms for the claims.
+
+// Whether each answer is about items that were added, and its outcome has those items unchanged.
+pub spec fn State.reports_what_was_added(self) -> Bool {
+  every at, answer in @outbox.answers {
+    stands_for(@outbox.outcomes[at], answer, @lefts.seen, @rights.seen)
+  }
+}
+
+// Whether an item has been reported unmatched once if it has left the join without being in a pair,
+// and otherwise never.
+pub spec fn State.accounts_for_lefts(self) -> Bool {
+  (every id, entry in @lefts.held { entry.is_matched == @is_paired_left(id) }) and every id: Int {
+    @outbox.times(:unmatched_left(id))
+      == once_if(@lefts.has_released(id) and not @is_paired_left(id))
+  }
+}
+
+pub spec fn State.accounts_for_rights(self) -> Bool {
+  (every id, entry in @rights.held { entry.is_matched == @is_paired_right(id) }) and every id: Int {
+    @outbox.times(:unmatched_right(id))
+      == once_if(@rights.has_released(id) and not @is_paired_right(id))
+  }
+}
+
+pub spec fn State.is_paired_left(self, left: Int) -> Bool {
+  any right: Int { @outbox.times(:pair(left, right)) > 0 }
+}
+
+pub spec fn State.is_paired_right(self, right: Int) -> Bool {
+  any left: Int { @outbox.times(:pair(left, right)) > 0 }
+}
+
+pub spec fn once_if(condition: Bool) -> Int {
+  if condition { 1 } else { 0 }
+}
 
 // Whether a right item that may be its partner has ever arrived.
 pub spec fn State.left_has_partner(self, left: Item<K, L>) -> Bool {
@@ -69,6 +149,7 @@ pub spec fn State.is_new(self, gap: Gap) -> Bool {
   @gap == gap
     and @lefts.seen.size == 0
     and @rights.seen.size == 0
+    and @outbox.answers.size == 0
     and @left_promise == :nothing_yet
     and @right_promise == :nothing_yet
 }
@@ -83,6 +164,11 @@ pub spec fn State.has_same_items(self, was: State<K, L, R>) -> Bool {
 
 pub spec fn State.has_same_input(self, was: State<K, L, R>) -> Bool {
   @has_same_terms(was) and @has_same_items(was)
+}
+
+// Whether these are all the answers that have been delivered since then, and none is pending.
+pub spec fn State.has_delivered(self, was: State<K, L, R>, outcomes: [Outcome<K, L, R>]) -> Bool {
+  identical(@outbox.delivered, was.outbox.delivered + outcomes) and @outbox.pending.is_empty()
 }
 
 pub spec fn State.only_gained_left(self, was: State<K, L, R>, item: Item<K, L>) -> Bool {
