@@ -7,11 +7,12 @@
 pub module
 
 import ./core/all_pairs { AllPairs }
+import ./core/complete_join { fits }
 import ./core/gap
 import ./core/items { has_pair }
 import ./core/nearest { Nearest }
 import ./core/promise { has_passed, may_bring }
-import ./core/state { State, fits }
+import ./core/state { State }
 
 // How far a right item's time may be from its left partner's, with both limits included. Use
 // `Gap.within`, `Gap.right_after` or `Gap.right_before`, or write `Gap { least: -1s, most: 10m }`.
@@ -49,7 +50,7 @@ pub type Join<K: Key + Ordered + Copy + Owned, L: Copy + Owned, R: Copy + Owned>
   kind: Kind<K, L, R>,
 }
   claim @state().outbox.pending.is_empty()
-  claim @kind is not :all_pairs(join) or join.is_settled()
+  claim @kind is not :all_pairs(join) or (join.is_settled() and join.has_given_what_is_certain())
   claim every pub method {
     @state().gap == (old self).state().gap
       and (@kind is :all_pairs(_)) == (old @kind is :all_pairs(_))
@@ -106,8 +107,11 @@ pub fn Join.add_left(edit self, take key: K, time: Moment, take value: L) -> Lis
   item = Item { key, time, value }
   match edit @kind {
     :all_pairs(join) => {
+      spec was = join
       join.add_left(item)
-      join.settle()
+      outcomes = join.settle()
+      proof join.gives_new_pairs(was, outcomes)
+      outcomes
     }
     :nearest(join) => {
       join.add_left(item)
@@ -139,8 +143,11 @@ pub fn Join.add_right(edit self, take key: K, time: Moment, take value: R) -> Li
   item = Item { key, time, value }
   match edit @kind {
     :all_pairs(join) => {
+      spec was = join
       join.add_right(item)
-      join.settle()
+      outcomes = join.settle()
+      proof join.gives_new_pairs(was, outcomes)
+      outcomes
     }
     :nearest(join) => {
       join.add_right(item)

@@ -3,14 +3,22 @@
 // A pair is reported when the second of its items arrives. An item's deadline is the last time at
 // which a partner can lie.
 
+import ./complete_join { Lists, fits }
 import ./gap { Gap, left_times, right_times }
-import ./items { Item, Outcome }
+import ./items { Answer, Item, Outcome, has_pair }
 import ./promise { Promise, has_passed }
-import ./state { State, fits }
+import ./state { State, once_if }
 
 pub type AllPairs<K: Key + Ordered + Copy + Owned, L: Copy + Owned, R: Copy + Owned> {
   pub readonly state: State<K, L, R>,
 }
+  // Every pair so far has been reported once.
+  claim every left: Int {
+    every right: Int {
+      @state.times_paired(left, right) == once_if(@lists().are_partners(left, right))
+    }
+  }
+
   // No item that has a chance was dropped.
   claim every id, left in @state.lefts.seen {
     @state.lefts.held.has(id) or not @state.left_has_chance(left)
@@ -19,18 +27,20 @@ pub type AllPairs<K: Key + Ordered + Copy + Owned, L: Copy + Owned, R: Copy + Ow
     @state.rights.held.has(id) or not @state.right_has_chance(right)
   }
 
-  // What's recorded about the held items is right.
+  // The deadlines are right.
   claim every _, entry in @state.lefts.held {
     entry.deadline == right_times(@state.gap, entry.item.time).last
-      and entry.is_matched == @state.left_has_partner(entry.item)
   }
   claim every _, entry in @state.rights.held {
     entry.deadline == left_times(@state.gap, entry.item.time).last
-      and entry.is_matched == @state.right_has_partner(entry.item)
+  }
+
+  claim every method {
+    (old @state.outbox.answers).is_prefix_of(@state.outbox.answers)
   }
 
 pub fn AllPairs.new(gap: Gap) -> AllPairs<K, L, R> {
-  claim result.state.is_new(gap) and result.is_settled()
+  claim result.state.is_new(gap) and result.is_settled() and result.has_given_what_is_certain()
 
   AllPairs { state: State.new(gap) }
 }
@@ -44,8 +54,37 @@ pub fn AllPairs.add_left(edit self, take item: Item<K, L>) {
 
   window = right_times(@state.gap, item.time)
   partners = @state.rights.all_in(item.key, window)
+  prove every id, right in @state.rights.seen { partners.has(id) == fits(@state.gap, item, right) }
   id = @state.add_left(item, window.last)
-  for partner in partners { @state.pair(id, partner) }
+  spec before = @state
+  prove before.has_same_pairs(old @state)
+  for done, partner in partners {
+    invariant @state.has_same_input(before) and @state.holds_same(before)
+    invariant every left: Int {
+      every right: Int {
+        @state.times_paired(left, right)
+          == before.times_paired(left, right)
+            + once_if(left == id and any at in 0..done { partners[at] == right })
+      }
+    }
+
+    @state.pair(id, partner)
+  }
+
+  prove every right: Int {
+    @lists().are_partners(id, right) == any partner in partners { partner == right }
+  }
+
+  prove every right: Int {
+    @state.times_paired(id, right) == once_if(@lists().are_partners(id, right))
+  }
+
+  prove every left: Int {
+    every right: Int {
+      left == id
+        or @lists().are_partners(left, right) == (old self).lists().are_partners(left, right)
+    }
+  }
 }
 
 // Adds a right item, and reports the pairs that it makes.
@@ -55,29 +94,83 @@ pub fn AllPairs.add_right(edit self, take item: Item<K, R>) {
 
   window = left_times(@state.gap, item.time)
   partners = @state.lefts.all_in(item.key, window)
+  prove every id, left in @state.lefts.seen { partners.has(id) == fits(@state.gap, left, item) }
   id = @state.add_right(item, window.last)
-  for partner in partners { @state.pair(partner, id) }
+  spec before = @state
+  prove before.has_same_pairs(old @state)
+  for done, partner in partners {
+    invariant @state.has_same_input(before) and @state.holds_same(before)
+    invariant every left: Int {
+      every right: Int {
+        @state.times_paired(left, right)
+          == before.times_paired(left, right)
+            + once_if(right == id and any at in 0..done { partners[at] == left })
+      }
+    }
+
+    @state.pair(partner, id)
+  }
+
+  prove every left: Int {
+    @lists().are_partners(left, id) == any partner in partners { partner == left }
+  }
+
+  prove every left: Int {
+    @state.times_paired(left, id) == once_if(@lists().are_partners(left, id))
+  }
+
+  prove every left: Int {
+    every right: Int {
+      right == id
+        or @lists().are_partners(left, right) == (old self).lists().are_partners(left, right)
+    }
+  }
 }
 
 // Releases each item that can't get another partner, and returns the answers since the last call.
 pub fn AllPairs.settle(edit self) -> List<Outcome<K, L, R>> {
   claim @state.has_same_input(old @state) and @is_settled()
   claim @state.has_delivered(old @state, result)
+  claim @has_given_what_is_certain()
   claim every outcome in result { @is_final(outcome) }
 
+  @release_lefts()
+  @release_rights()
+  outcomes = @state.deliver()
+  prove @is_settled()
+  proof @gives_what_is_certain()
+  proof @gives_only_final_outcomes()
+  outcomes
+}
+
+fn AllPairs.release_lefts(edit self) {
+  claim @state.has_same_input(old @state)
+  claim every _, entry in @state.lefts.held { @state.left_has_chance(entry.item) }
+
   while @state.lefts.next_due(@state.right_promise) is some(id) {
+    invariant @state.has_same_input(old @state)
     decreases @state.lefts.held.size
 
     @state.release_left(id)
   }
+}
+
+fn AllPairs.release_rights(edit self) {
+  claim @state.has_same_input(old @state) and identical(@state.lefts, old @state.lefts)
+  claim every _, entry in @state.rights.held { @state.right_has_chance(entry.item) }
 
   while @state.rights.next_due(@state.left_promise) is some(id) {
+    invariant @state.has_same_input(old @state)
     decreases @state.rights.held.size
 
     @state.release_right(id)
   }
+}
 
-  @state.deliver()
+// The rest of this file is for the claims.
+
+pub spec fn AllPairs.lists(self) -> Lists<K, L, R> {
+  Lists { gap: @state.gap, lefts: @state.lefts.seen, rights: @state.rights.seen }
 }
 
 // Whether an answer is true of the items so far, and stays true whatever else arrives.
@@ -98,4 +191,77 @@ pub spec fn AllPairs.is_settled(self) -> Bool {
     and every id, right in @state.rights.seen {
       @state.rights.held.has(id) == @state.right_has_chance(right)
     }
+}
+
+// Whether the join of the lists so far has this answer, and no item can come that would change it.
+pub spec fn AllPairs.is_certain(self, answer: Answer) -> Bool {
+  @lists().has(answer) and match answer {
+    :pair(_, _) => true
+    :unmatched_left(left) => not @state.left_has_chance(@state.lefts.seen[left])
+    :unmatched_right(right) => not @state.right_has_chance(@state.rights.seen[right])
+  }
+}
+
+// Whether each answer that's certain has been given once, and no other has been given.
+pub spec fn AllPairs.has_given_what_is_certain(self) -> Bool {
+  every answer: Answer { @state.outbox.times(answer) == once_if(@is_certain(answer)) }
+}
+
+// Each pair that has a new item is among the new outcomes.
+pub proof fn AllPairs.gives_new_pairs(self, was: AllPairs<K, L, R>, outcomes: [Outcome<K, L, R>]) {
+  require was.state.outbox.answers.is_prefix_of(@state.outbox.answers)
+  require identical(@state.outbox.outcomes, was.state.outbox.outcomes + outcomes)
+  claim every a, left in @state.lefts.seen {
+    every b, right in @state.rights.seen {
+      if fits(@state.gap, left, right)
+          and (a >= was.state.lefts.seen.size or b >= was.state.rights.seen.size) {
+        has_pair(outcomes, left, right)
+      }
+    }
+  } by {
+    prove @state.times_paired(a, b) == 1 and was.state.times_paired(a, b) == 0
+    @state.has_new_pair(was.state, outcomes, a, b)
+  }
+}
+
+proof fn AllPairs.gives_only_final_outcomes(self) {
+  require @has_given_what_is_certain()
+  claim every outcome in @state.outbox.outcomes { @is_final(outcome) }
+
+  unfold @state.reports_what_was_added()
+  prove every answer in @state.outbox.answers { @state.outbox.times(answer) > 0 }
+  prove every answer in @state.outbox.answers { @is_certain(answer) }
+  prove every at, outcome in @state.outbox.outcomes { @is_final(outcome) } by {
+    answer = @state.outbox.answers[at]
+    prove @is_certain(answer)
+    if answer is :unmatched_left(left) {
+      prove every right, item in @state.rights.seen {
+        not @lists().are_partners(left, right)
+          and not fits(@state.gap, @state.lefts.seen[left], item)
+      }
+    }
+
+    if answer is :unmatched_right(right) {
+      prove every left, item in @state.lefts.seen {
+        not @lists().are_partners(left, right)
+          and not fits(@state.gap, item, @state.rights.seen[right])
+      }
+    }
+  }
+}
+
+proof fn AllPairs.gives_what_is_certain(self) {
+  require @is_settled()
+  claim @has_given_what_is_certain()
+
+  prove every left: Int {
+    @state.is_paired_left(left) == any right: Int { @lists().are_partners(left, right) }
+  }
+
+  prove every right: Int {
+    @state.is_paired_right(right) == any left: Int { @lists().are_partners(left, right) }
+  }
+
+  unfold @state.accounts_for_lefts()
+  unfold @state.accounts_for_rights()
 }

@@ -13,12 +13,13 @@
 
 part nearest_terms
 
+import ./complete_join { fits }
 import ./gap { Gap, Micros, Span, all_time, allows, right_times }
 import ./items { Item, Outcome }
 import ./nearness { beats, last_chance, prefers, takes_later, territory }
 import ./promise { Promise, has_passed, may_bring }
 import ./shelf { Id, Shelf }
-import ./state { State, fits }
+import ./state { State }
 
 pub type Nearest<K: Key + Ordered + Copy + Owned, L: Copy + Owned, R: Copy + Owned> {
   pub readonly state: State<K, L, R>,

@@ -45,4 +45,10 @@ pub fn Outbox.deliver(edit self) -> List<Outcome<K, L, R>> {
 }
 
 // How many times an answer has been given.
-pub spec fn Outbox.times(self, answer: Answer) -> Int { @answers.count_of(answer) }
+pub spec fn Outbox.times(self, answer: Answer) -> Int {
+  opaque
+
+  claim result >= 0
+
+  @answers.count_of(answer)
+}

@@ -53,6 +53,14 @@ pub spec fn Shelf.differs_only_at(self, was: Shelf<K, V>, id: Id) -> Bool {
   }
 }
 
+// Whether the same items are held, with the same deadlines.
+pub spec fn Shelf.holds_same(self, was: Shelf<K, V>) -> Bool {
+  every id: Id {
+    @held.has(id) == was.held.has(id)
+      and (not @held.has(id) or @held[id].deadline == was.held[id].deadline)
+  }
+}
+
 // Whether an item with this id was added, and is no longer held.
 pub spec fn Shelf.has_released(self, id: Int) -> Bool { 0 <= id < @seen.size and not @held.has(id) }
 

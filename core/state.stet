@@ -1,8 +1,9 @@
 // What every kind of join keeps. All items and answers pass through here, so this is where it's
 // proved that no item is lost. Each kind of join only decides what to pair and when to release.
 
-import ./gap { Gap, Micros, allows }
-import ./items { Answer, Item, Outcome, stands_for }
+import ./complete_join { fits }
+import ./gap { Gap, Micros }
+import ./items { Answer, Item, Outcome, has_pair, stands_for }
 import ./outbox { Outbox }
 import ./promise { Promise, may_bring, stronger }
 import ./shelf { Held, Id, Shelf }
@@ -18,11 +19,6 @@ pub type State<K: Key + Ordered + Copy + Owned, L: Copy + Owned, R: Copy + Owned
   claim @reports_what_was_added()
   claim @accounts_for_lefts()
   claim @accounts_for_rights()
-
-// Whether two items may be partners.
-pub spec fn fits<K: Key, L, R>(gap: Gap, left: Item<K, L>, right: Item<K, R>) -> Bool {
-  left.key == right.key and allows(gap, left.time.micros(), right.time.micros())
-}
 
 pub fn State.new(gap: Gap) -> State<K, L, R> {
   claim result.is_new(gap)
@@ -59,6 +55,13 @@ pub fn State.set_right_deadline(edit self, id: Id, deadline: Micros?) {
 // Reports two held items as a pair.
 pub fn State.pair(edit self, left: Id, right: Id) {
   require @lefts.held.has(left) and @rights.held.has(right)
+  claim @has_same_input(old self) and @holds_same(old self)
+  claim @lefts.held.size == old @lefts.held.size
+  claim every a: Int {
+    every b: Int {
+      @times_paired(a, b) == (old self).times_paired(a, b) + once_if(a == left and b == right)
+    }
+  }
 
   outcome: Outcome<K, L, R> = :pair(@lefts.mark_matched(left), @rights.mark_matched(right))
   @outbox.push(outcome, proof_only(:pair(left, right)))
@@ -68,6 +71,8 @@ pub fn State.pair(edit self, left: Id, right: Id) {
 pub fn State.release_left(edit self, id: Id) {
   require @lefts.held.has(id)
   claim @lefts.held.size < old @lefts.held.size
+  claim not @lefts.held.has(id) and @lefts.differs_only_at(old @lefts, id)
+  claim @has_same_input(old self) and @has_same_pairs(old self)
 
   entry = @lefts.remove(id)
   if not entry.is_matched {
@@ -79,6 +84,8 @@ pub fn State.release_left(edit self, id: Id) {
 pub fn State.release_right(edit self, id: Id) {
   require @rights.held.has(id)
   claim @rights.held.size < old @rights.held.size
+  claim not @rights.held.has(id) and @rights.differs_only_at(old @rights, id)
+  claim @has_same_input(old self) and @has_same_pairs(old self)
 
   entry = @rights.remove(id)
   if not entry.is_matched {
@@ -93,6 +100,7 @@ pub fn State.deliver(edit self) -> List<Outcome<K, L, R>> { @outbox.deliver() }
 
 // Whether each answer is about items that were added, and its outcome has those items unchanged.
 pub spec fn State.reports_what_was_added(self) -> Bool {
+  opaque
   every at, answer in @outbox.answers {
     stands_for(@outbox.outcomes[at], answer, @lefts.seen, @rights.seen)
   }
@@ -101,6 +109,7 @@ pub spec fn State.reports_what_was_added(self) -> Bool {
 // Whether an item has been reported unmatched once if it has left the join without being in a pair,
 // and otherwise never.
 pub spec fn State.accounts_for_lefts(self) -> Bool {
+  opaque
   (every id, entry in @lefts.held { entry.is_matched == @is_paired_left(id) }) and every id: Int {
     @outbox.times(:unmatched_left(id))
       == once_if(@lefts.has_released(id) and not @is_paired_left(id))
@@ -108,18 +117,24 @@ pub spec fn State.accounts_for_lefts(self) -> Bool {
 }
 
 pub spec fn State.accounts_for_rights(self) -> Bool {
+  opaque
   (every id, entry in @rights.held { entry.is_matched == @is_paired_right(id) }) and every id: Int {
     @outbox.times(:unmatched_right(id))
       == once_if(@rights.has_released(id) and not @is_paired_right(id))
   }
 }
 
+// How many times two items have been reported as a pair.
+pub spec fn State.times_paired(self, left: Int, right: Int) -> Int {
+  @outbox.times(:pair(left, right))
+}
+
 pub spec fn State.is_paired_left(self, left: Int) -> Bool {
-  any right: Int { @outbox.times(:pair(left, right)) > 0 }
+  any right: Int { @times_paired(left, right) > 0 }
 }
 
 pub spec fn State.is_paired_right(self, right: Int) -> Bool {
-  any left: Int { @outbox.times(:pair(left, right)) > 0 }
+  any left: Int { @times_paired(left, right) > 0 }
 }
 
 pub spec fn once_if(condition: Bool) -> Int {
@@ -166,6 +181,17 @@ pub spec fn State.has_same_input(self, was: State<K, L, R>) -> Bool {
   @has_same_terms(was) and @has_same_items(was)
 }
 
+// Whether the same items are held, with the same deadlines.
+pub spec fn State.holds_same(self, was: State<K, L, R>) -> Bool {
+  @lefts.holds_same(was.lefts) and @rights.holds_same(was.rights)
+}
+
+pub spec fn State.has_same_pairs(self, was: State<K, L, R>) -> Bool {
+  every left: Int {
+    every right: Int { @times_paired(left, right) == was.times_paired(left, right) }
+  }
+}
+
 // Whether these are all the answers that have been delivered since then, and none is pending.
 pub spec fn State.has_delivered(self, was: State<K, L, R>, outcomes: [Outcome<K, L, R>]) -> Bool {
   identical(@outbox.delivered, was.outbox.delivered + outcomes) and @outbox.pending.is_empty()
@@ -181,4 +207,31 @@ pub spec fn State.only_gained_right(self, was: State<K, L, R>, item: Item<K, R>)
   @has_same_terms(was)
     and identical(@lefts.seen, was.lefts.seen)
     and identical(@rights.seen, was.rights.seen + [item])
+}
+
+// A pair that's been reported since then is among the new outcomes.
+pub proof fn State.has_new_pair(
+  self,
+  was: State<K, L, R>,
+  outcomes: [Outcome<K, L, R>],
+  left: Int,
+  right: Int,
+) {
+  require was.outbox.answers.is_prefix_of(@outbox.answers)
+  require identical(@outbox.outcomes, was.outbox.outcomes + outcomes)
+  require 0 <= left < @lefts.seen.size and 0 <= right < @rights.seen.size
+  require @times_paired(left, right) > 0 and was.times_paired(left, right) == 0
+  claim has_pair(outcomes, @lefts.seen[left], @rights.seen[right])
+
+  unfold @reports_what_was_added()
+  prove @outbox.answers.has(:pair(left, right)) and not was.outbox.answers.has(:pair(left, right))
+  if @outbox.answers.find(:pair(left, right)) is some(at) {
+    prove at >= was.outbox.answers.size
+    prove stands_for(
+      outcomes[at - was.outbox.answers.size],
+      :pair(left, right),
+      @lefts.seen,
+      @rights.seen,
+    )
+  }
 }
