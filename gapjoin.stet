@@ -50,6 +50,7 @@ pub type Join<K: Key + Ordered + Copy + Owned, L: Copy + Owned, R: Copy + Owned>
   kind: Kind<K, L, R>,
 }
   claim @state().outbox.pending.is_empty()
+  claim @are_final(@state().outbox.outcomes)
   claim @kind is not :all_pairs(join) or (join.is_settled() and join.has_given_what_is_certain())
   claim every pub method {
     @state().gap == (old self).state().gap

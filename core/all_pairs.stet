@@ -132,7 +132,7 @@ pub fn AllPairs.settle(edit self) -> List<Outcome<K, L, R>> {
   claim @state.has_same_input(old @state) and @is_settled()
   claim @state.has_delivered(old @state, result)
   claim @has_given_what_is_certain()
-  claim every outcome in result { @is_final(outcome) }
+  claim every outcome in @state.outbox.outcomes { @is_final(outcome) }
 
   @release_lefts()
   @release_rights()
@@ -170,7 +170,7 @@ fn AllPairs.release_rights(edit self) {
 // The rest of this file is for the claims.
 
 pub spec fn AllPairs.lists(self) -> Lists<K, L, R> {
-  Lists { gap: @state.gap, lefts: @state.lefts.seen, rights: @state.rights.seen }
+  Lists { gap: @state.gap, nearest: none, lefts: @state.lefts.seen, rights: @state.rights.seen }
 }
 
 // Whether an answer is true of the items so far, and stays true whatever else arrives.

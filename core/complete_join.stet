@@ -3,9 +3,16 @@
 
 import ./gap { Gap, allows }
 import ./items { Answer, Item }
+import ./nearness { TieBreak, prefers }
 
 // Two lists of items, and how to join them.
-pub spec data Lists<K: Key, L, R> { gap: Gap, lefts: List<Item<K, L>>, rights: List<Item<K, R>> }
+pub spec data Lists<K: Key, L, R: Owned> {
+  gap: Gap,
+  // This is none if the join has all pairs.
+  nearest: TieBreak<R>?,
+  lefts: List<Item<K, L>>,
+  rights: List<Item<K, R>>,
+}
 
 // Whether the join of the lists has this answer.
 pub spec fn Lists.has(self, answer: Answer) -> Bool {
@@ -19,7 +26,55 @@ pub spec fn Lists.has(self, answer: Answer) -> Bool {
 }
 
 pub spec fn Lists.are_partners(self, left: Int, right: Int) -> Bool {
-  0 <= left < @lefts.size and 0 <= right < @rights.size and fits(@gap, @lefts[left], @rights[right])
+  if not (0 <= left < @lefts.size and 0 <= right < @rights.size) { return false }
+  item = @lefts[left]
+  match @nearest {
+    none => fits(@gap, item, @rights[right])
+    some(ties) => choose(@gap, ties, @rights, item.key, item.time.micros()) == right
+  }
+}
+
+// The position of the right item that's nearest to a left item with this key and time. It goes
+// through the whole list, and keeps the best so far.
+pub spec fn choose<K: Key, R: Owned>(
+  gap: Gap,
+  ties: TieBreak<R>,
+  rights: [Item<K, R>],
+  key: K,
+  time: Int,
+) -> Int? {
+  opaque
+
+  claim if result is some(id) {
+    0 <= id < rights.size and is_candidate(gap, key, time, rights[id])
+  }
+
+  claim every rival in rights {
+    if is_candidate(gap, key, time, rival) {
+      result is some(id) and not prefers(time, rival.time.micros(), rights[id].time.micros())
+    }
+  }
+
+  if rights.size == 0 { return none }
+  last = rights.size - 1
+  so_far = choose(gap, ties, rights[..last], key, time)
+  if not is_candidate(gap, key, time, rights[last]) { return so_far }
+  best = so_far else return last
+  if wins(ties, time, rights[last], rights[best]) { last } else { best }
+}
+
+// Whether a left item at this time would rather have `a` than `b`.
+pub spec fn wins<K, R: Owned>(ties: TieBreak<R>, time: Int, a: Item<K, R>, b: Item<K, R>) -> Bool {
+  if a.time == b.time {
+    ties.precedes(a.value, b.value)
+  } else {
+    prefers(time, a.time.micros(), b.time.micros())
+  }
+}
+
+// Whether a left item with this key and time may have this partner.
+pub spec fn is_candidate<K: Key, R>(gap: Gap, key: K, time: Int, right: Item<K, R>) -> Bool {
+  right.key == key and allows(gap, time, right.time.micros())
 }
 
 // Whether two items may be partners.

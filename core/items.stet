@@ -28,7 +28,7 @@ pub spec fn stands_for<K, L, R>(
   }
 }
 
-spec fn is_at<K, V>(items: [Item<K, V>], position: Int, item: Item<K, V>) -> Bool {
+pub spec fn is_at<K, V>(items: [Item<K, V>], position: Int, item: Item<K, V>) -> Bool {
   0 <= position < items.size and identical(items[position], item)
 }
 

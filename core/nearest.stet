@@ -11,27 +11,29 @@
 // territory. After that it has no deadline, and stays only while a held left item is in that
 // territory. It's reviewed whenever such an item leaves, or it gets a new neighbor.
 
-part nearest_terms
+part nearest_terms, nearest_lemmas
 
-import ./complete_join { fits }
+import ./complete_join { Lists, choose, fits, is_candidate, wins }
 import ./gap { Gap, Micros, Span, all_time, allows, right_times }
-import ./items { Item, Outcome }
-import ./nearness { beats, last_chance, prefers, takes_later, territory }
+import ./items { Answer, Item, Outcome, is_at, stands_for }
+import ./nearness { TieBreak, could_win, last_chance, prefers, takes_later, territory }
 import ./promise { Promise, has_passed, may_bring }
 import ./shelf { Id, Shelf }
-import ./state { State }
+import ./state { State, once_if }
 
 pub type Nearest<K: Key + Ordered + Copy + Owned, L: Copy + Owned, R: Copy + Owned> {
   pub readonly state: State<K, L, R>,
-  // Breaks a tie between two right items with the same key and time.
-  precedes: fn(R, R) -> Bool,
+  pub readonly ties: TieBreak<R>,
 }
-  claim @keeps_the_best() and @has_no_early_deadline()
+  claim @keeps_the_best()
+  claim @holds_no_twins()
+  claim @has_no_early_deadline()
+  claim @has_paired_its_choices()
 
 pub fn Nearest.new(gap: Gap, take precedes: fn(R, R) -> Bool) -> Nearest<K, L, R> {
   claim result.state.is_new(gap)
 
-  Nearest { state: State.new(gap), precedes }
+  Nearest { state: State.new(gap), ties: TieBreak { precedes } }
 }
 
 pub fn Nearest.promise(edit self, left: Promise, right: Promise) { @state.promise(left, right) }
@@ -46,22 +48,12 @@ pub fn Nearest.add_left(edit self, take item: Item<K, L>) {
 
 // Adds a right item, and releases those that can't be chosen now that it has come. It may be one.
 pub fn Nearest.add_right(edit self, take item: Item<K, R>) {
+  require not has_passed(@state.right_promise, item.time.micros())
   claim @state.only_gained_right(old @state, old item)
 
   key = item.key
   time = item.time
-  twin = @state.rights.first_in(key, Span { first: time.micros(), last: time.micros() })
-  id = @state.add_right(item, none)
-  prove @keeps_the_best() and @has_no_early_deadline()
-
-  // Of two with the same key and time, every left item would choose the same one. Neither has been
-  // chosen yet, because no answer is given while an item could still arrive to tie with it.
-  if twin is some(other) {
-    is_better = @precedes(@state.rights.held[id].item.value, @state.rights.held[other].item.value)
-    @state.release_right(if is_better { other } else { id })
-    if not is_better { return }
-  }
-
+  id = @admit_right(item) else return
   (before, after) = neighbors(@state.rights, key, time)
   if before is some(neighbor) { @review_right(neighbor) }
   @review_right(id)
@@ -69,12 +61,33 @@ pub fn Nearest.add_right(edit self, take item: Item<K, R>) {
   @update_earliest_left(key)
 }
 
+// Adds a right item, and returns its id unless it loses a tie with one that's held.
+fn Nearest.admit_right(edit self, take item: Item<K, R>) -> Id? {
+  require not has_passed(@state.right_promise, item.time.micros())
+  claim @state.only_gained_right(old @state, old item)
+  claim if result is some(id) {
+    id == old @state.rights.seen.size and @state.rights.held.has(id)
+  }
+
+  time = item.time.micros()
+  twin = @state.rights.first_in(item.key, Span { first: time, last: time })
+  id = @state.add_right(item, none)
+
+  // Of two with the same key and time, every left item would choose the same one. Neither has been
+  // chosen yet, because no answer is given while an item could still arrive to tie with it.
+  other = twin else return id
+  is_better =
+    @ties.precedes(@state.rights.held[id].item.value, @state.rights.held[other].item.value)
+  @state.release_right(if is_better { other } else { id })
+  if is_better { id } else { none }
+}
+
 // Answers each left item that can't get a better partner, and releases each right item that can't
 // be chosen any more. Returns the answers since the last call.
 pub fn Nearest.settle(edit self) -> List<Outcome<K, L, R>> {
   claim @state.has_same_input(old @state)
   claim @state.has_delivered(old @state, result)
-  claim every outcome in result { @is_final(outcome) }
+  claim every outcome in @state.outbox.outcomes { @is_final(outcome) }
 
   while @state.lefts.next_due(@state.right_promise) is some(id) {
     decreases @state.lefts.held.size
@@ -84,7 +97,9 @@ pub fn Nearest.settle(edit self) -> List<Outcome<K, L, R>> {
 
   while @state.rights.next_due(@state.left_promise) is some(id) { @review_right(id) }
 
-  @state.deliver()
+  outcomes = @state.deliver()
+  proof @gives_only_final_outcomes()
+  outcomes
 }
 
 fn Nearest.answer_left(edit self, id: Id) {
@@ -98,6 +113,15 @@ fn Nearest.answer_left(edit self, id: Id) {
   best = @best_partner(key, left.time)
   if best is some(partner) { @state.pair(id, partner) }
   @state.release_left(id)
+  prove @state.has_same_input(old @state)
+  prove every k: K {
+    every t: Int { not @is_waiting(k, t) or (old self).is_waiting(k, t) }
+  }
+
+  prove @keeps_the_best()
+  prove @holds_no_twins()
+  prove @has_no_early_deadline()
+  prove @has_paired_its_choices()
   if best is some(partner) { @review_right(partner) }
   @update_earliest_left(key)
 }
@@ -108,23 +132,36 @@ fn Nearest.review_right(edit self, id: Id) {
   claim identical(@state.lefts, old @state.lefts)
     and @state.rights.differs_only_at(old @state.rights, id)
 
+  span = @territory_of(id)
+  if not has_passed(@state.left_promise, span.last) {
+    @state.set_right_deadline(id, span.last)
+  } else if @state.lefts.first_in(@state.rights.held[id].item.key, span) is not none {
+    @state.set_right_deadline(id, none)
+  } else {
+    prove every left: Int {
+      not @is_waiting(@state.rights.seen[id].key, left) or not span.has(left)
+    }
+
+    @state.release_right(id)
+  }
+}
+
+// The times of the left items that would choose this right item over the others that are held.
+fn Nearest.territory_of(self, id: Id) -> Span {
+  require @state.rights.held.has(id)
+  spec key = @state.rights.seen[id].key
+
+  claim result.first <= result.last
+  claim every left: Int { @choice(key, left) != id or result.has(left) }
+
   right = @state.rights.held[id].item
   (before, after) = neighbors(@state.rights, right.key, right.time)
-  span = territory(
+  territory(
     @state.gap,
     before.map(neighbor => @state.rights.time_of(neighbor)),
     right.time,
     after.map(neighbor => @state.rights.time_of(neighbor)),
   )
-
-  if not has_passed(@state.left_promise, span.last) {
-    @state.set_right_deadline(id, span.last)
-  } else if @state.lefts.first_in(right.key, span) is not none {
-    @state.set_right_deadline(id, none)
-  } else {
-    prove every left: Int { not @is_waiting(right.key, left) or not span.has(left) }
-    @state.release_right(id)
-  }
 }
 
 fn Nearest.update_earliest_left(edit self, key: K) {
@@ -137,7 +174,7 @@ fn Nearest.update_earliest_left(edit self, key: K) {
 }
 
 fn Nearest.left_deadline(self, key: K, time: Moment) -> Micros {
-  claim every right: Int { right <= result or not @could_change(key, time, right) }
+  claim if @is_waiting(key, time.micros()) { result == @last_chance(key, time) }
 
   last_chance(@state.gap, time, @best_partner(key, time).map(id => @state.rights.time_of(id)))
 }
@@ -145,11 +182,12 @@ fn Nearest.left_deadline(self, key: K, time: Moment) -> Micros {
 // Returns the held right item that a left item with this key and time would choose.
 fn Nearest.best_partner(self, key: K, time: Moment) -> Id? {
   claim if result is some(id) {
-    @state.rights.held.get(id) is some(entry) and @is_candidate(key, time.micros(), entry.item)
+    @state.rights.held.get(id) is some(entry)
+      and is_candidate(@state.gap, key, time.micros(), entry.item)
   }
 
   claim every _, entry in @state.rights.held {
-    if @is_candidate(key, time.micros(), entry.item) {
+    if is_candidate(@state.gap, key, time.micros(), entry.item) {
       result is some(id)
         and not prefers(
           time.micros(),
@@ -158,6 +196,9 @@ fn Nearest.best_partner(self, key: K, time: Moment) -> Id? {
         )
     }
   }
+
+  // No item that's been released would have been better.
+  claim if @is_waiting(key, time.micros()) { result == @choice(key, time.micros()) }
 
   window = right_times(@state.gap, time)
   earlier = @state.rights.last_in(key, window.before(time))

@@ -2,13 +2,37 @@
 
 part of nearest
 
-// Whether a left item's answer is true of the items so far, and stays true whatever else arrives.
-// For right items, see `keeps_the_best`.
+// Whether the join of the lists so far has this answer, and no item can come that would change it.
+pub spec fn Nearest.is_certain(self, answer: Answer) -> Bool {
+  @lists().has(answer) and match answer {
+    :pair(left, _) | :unmatched_left(left) => not @left_has_chance(@state.lefts.seen[left])
+    :unmatched_right(right) => not @right_has_chance(right)
+  }
+}
+
+// Whether a right item could still come that would change this item's choice.
+spec fn Nearest.left_has_chance(self, left: Item<K, L>) -> Bool {
+  may_bring(@state.right_promise, @last_chance(left.key, left.time))
+}
+
+// Whether a left item could still come that would choose this one.
+spec fn Nearest.right_has_chance(self, right: Int) -> Bool {
+  require 0 <= right < @state.rights.seen.size
+
+  any left: Int {
+    may_bring(@state.left_promise, left) and @choice(@state.rights.seen[right].key, left) == right
+  }
+}
+
+// Whether an outcome is true of the items so far, and stays true whatever else arrives. This says
+// what would harm a caller, and doesn't rely on `choose`, so a mistake there can't hide one here.
 pub spec fn Nearest.is_final(self, outcome: Outcome<K, L, R>) -> Bool {
   match outcome {
     :pair(left, right) => @is_nearest(left, right) and @is_unbeatable(left, right)
     :unmatched_left(left) => not @state.left_has_partner(left) and not @state.left_has_chance(left)
-    :unmatched_right(_) => true
+    :unmatched_right(right) => any id: Int {
+      is_at(@state.rights.seen, id, right) and @is_passed_over(id)
+    }
   }
 }
 
@@ -29,24 +53,47 @@ spec fn Nearest.is_unbeatable(self, left: Item<K, L>, right: Item<K, R>) -> Bool
   }
 }
 
-// Whether no right item has been dropped too soon. For each left item that's held or could still
-// come, a right item is held that's as near as any that has ever arrived.
-spec fn Nearest.keeps_the_best(self) -> Bool {
-  every right in @state.rights.seen {
-    every left: Int {
-      if @is_waiting(right.key, left) and allows(@state.gap, left, right.time.micros()) {
-        @holds_as_good(left, right)
+// Whether a right item has never been in a pair, and each left item within its reach, whether it
+// has arrived or still could, has another that's at least as near.
+spec fn Nearest.is_passed_over(self, id: Int) -> Bool {
+  require 0 <= id < @state.rights.seen.size
+
+  right = @state.rights.seen[id]
+  not @state.is_paired_right(id)
+    and (every left in @state.lefts.seen {
+      not fits(@state.gap, left, right) or @has_rival(id, left.time.micros())
+    })
+    and every left: Int {
+      if may_bring(@state.left_promise, left) and allows(@state.gap, left, right.time.micros()) {
+        @has_rival(id, left)
       }
     }
+}
+
+spec fn Nearest.has_rival(self, id: Int, left: Int) -> Bool {
+  require 0 <= id < @state.rights.seen.size
+
+  right = @state.rights.seen[id]
+  any other, rival in @state.rights.seen {
+    other != id
+      and rival.key == right.key
+      and allows(@state.gap, left, rival.time.micros())
+      and not prefers(left, right.time.micros(), rival.time.micros())
   }
 }
 
-spec fn Nearest.has_no_early_deadline(self) -> Bool {
-  every _, entry in @state.lefts.held {
-    entry.deadline is some(deadline) and every right: Int {
-      right <= deadline or not @could_change(entry.item.key, entry.item.time, right)
-    }
-  }
+pub spec fn Nearest.lists(self) -> Lists<K, L, R> {
+  Lists { gap: @state.gap, nearest: @ties, lefts: @state.lefts.seen, rights: @state.rights.seen }
+}
+
+// The right item that a left item with this key and time would choose, of all that have arrived.
+spec fn Nearest.choice(self, key: K, left: Int) -> Int? {
+  choose(@state.gap, @ties, @state.rights.seen, key, left)
+}
+
+// The last time at which a new right item could change that choice.
+spec fn Nearest.last_chance(self, key: K, left: Moment) -> Micros {
+  last_chance(@state.gap, left, @choice(key, left.micros()).map(id => @state.rights.seen[id].time))
 }
 
 // Whether a left item with this key and time is held, or could still come.
@@ -56,22 +103,43 @@ spec fn Nearest.is_waiting(self, key: K, left: Int) -> Bool {
   }
 }
 
-// Whether a right item is held that a left item would like at least as much as this one.
-spec fn Nearest.holds_as_good(self, left: Int, right: Item<K, R>) -> Bool {
-  any _, entry in @state.rights.held {
-    @is_candidate(right.key, left, entry.item)
-      and not prefers(left, right.time.micros(), entry.item.time.micros())
+// Whether no right item has been dropped too soon. For each left item that's held or could still
+// come, its choice is held.
+spec fn Nearest.keeps_the_best(self) -> Bool {
+  every key: K {
+    every left: Int {
+      if @is_waiting(key, left) and @choice(key, left) is some(id) { @state.rights.held.has(id) }
+    }
   }
 }
 
-// Whether a left item with this key and time may have this partner.
-spec fn Nearest.is_candidate(self, key: K, left: Int, right: Item<K, R>) -> Bool {
-  right.key == key and allows(@state.gap, left, right.time.micros())
+// Whether no two right items that are held have the same key and time.
+spec fn Nearest.holds_no_twins(self) -> Bool {
+  every a, first in @state.rights.held {
+    every b, second in @state.rights.held {
+      a == b or first.item.key != second.item.key or first.item.time != second.item.time
+    }
+  }
 }
 
-// Whether a new right item at this time could change the answer for a left item.
-spec fn Nearest.could_change(self, key: K, left: Moment, right: Int) -> Bool {
-  allows(@state.gap, left.micros(), right) and every rival in @state.rights.seen {
-    rival.key != key or not beats(@state.gap, left.micros(), rival.time, right)
+// Whether no left item has been answered, or is due to be, before its last chance has passed.
+spec fn Nearest.has_no_early_deadline(self) -> Bool {
+  every id, left in @state.lefts.seen {
+    match @state.lefts.held.get(id) {
+      some(entry) =>
+        entry.deadline is some(deadline) and deadline >= @last_chance(left.key, left.time)
+      none => not may_bring(@state.right_promise, @last_chance(left.key, left.time))
+    }
+  }
+}
+
+// Whether each left item that's been answered was paired once with its choice, and no other pair
+// has been reported.
+spec fn Nearest.has_paired_its_choices(self) -> Bool {
+  every left: Int {
+    every right: Int {
+      @state.times_paired(left, right)
+        == once_if(@state.lefts.has_released(left) and @lists().are_partners(left, right))
+    }
   }
 }

@@ -1,6 +1,9 @@
-// The rules of a nearest join, for one key. They only deal with times.
+// The rules of a nearest join, for one key. They never look at the items that are held.
 
 import ./gap { Gap, Micros, Span, allows, left_times, right_times }
+
+// Decides between two right items with the same key and time.
+pub data TieBreak<R: Owned> { precedes: fn(R, R) -> Bool }
 
 // Whether a left item would rather have a partner at `a` than one at `b`. Of two that are equally
 // near, it takes the earlier, so that the order in which they arrive makes no difference.

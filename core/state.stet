@@ -33,21 +33,35 @@ pub fn State.promise(edit self, left: Promise, right: Promise) {
 }
 
 pub fn State.add_left(edit self, take item: Item<K, L>, deadline: Micros?) -> Id {
+  claim @only_gained_left(old self, old item) and @has_same_pairs(old self)
+  claim result == old @lefts.seen.size and @lefts.differs_only_at(old @lefts, result)
+  claim @lefts.held.get(result) is some(entry) and entry.deadline == deadline
+
   @lefts.add(Held { item, deadline })
 }
 
 pub fn State.add_right(edit self, take item: Item<K, R>, deadline: Micros?) -> Id {
+  claim @only_gained_right(old self, old item) and @has_same_pairs(old self)
+  claim result == old @rights.seen.size and @rights.differs_only_at(old @rights, result)
+  claim @rights.held.get(result) is some(entry) and entry.deadline == deadline
+
   @rights.add(Held { item, deadline })
 }
 
 pub fn State.set_left_deadline(edit self, id: Id, deadline: Micros?) {
   require @lefts.held.has(id)
+  claim @has_same_input(old self) and @lefts.differs_only_at(old @lefts, id)
+  claim @lefts.held.get(id) is some(entry) and entry.deadline == deadline
+  claim @lefts.held.size == old @lefts.held.size
 
   @lefts.set_deadline(id, deadline)
 }
 
 pub fn State.set_right_deadline(edit self, id: Id, deadline: Micros?) {
   require @rights.held.has(id)
+  claim @has_same_input(old self) and @rights.differs_only_at(old @rights, id)
+  claim @rights.held.get(id) is some(entry) and entry.deadline == deadline
+  claim @rights.held.size == old @rights.held.size
 
   @rights.set_deadline(id, deadline)
 }
