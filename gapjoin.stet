@@ -52,6 +52,8 @@ pub type Join<K: Key + Ordered + Copy + Owned, L: Copy + Owned, R: Copy + Owned>
   claim @state().outbox.pending.is_empty()
   claim @are_final(@state().outbox.outcomes)
   claim @kind is not :all_pairs(join) or (join.is_settled() and join.has_given_what_is_certain())
+  claim @kind is not :nearest(join)
+    or (join.is_on_time() and join.is_settled() and join.has_given_what_is_certain())
   claim every pub method {
     @state().gap == (old self).state().gap
       and (@kind is :all_pairs(_)) == (old @kind is :all_pairs(_))

@@ -29,9 +29,13 @@ pub type Nearest<K: Key + Ordered + Copy + Owned, L: Copy + Owned, R: Copy + Own
   claim @holds_no_twins()
   claim @has_no_early_deadline()
   claim @has_paired_its_choices()
+  claim every pub method {
+    if (old self).is_on_time() { @is_on_time() }
+  }
 
 pub fn Nearest.new(gap: Gap, take precedes: fn(R, R) -> Bool) -> Nearest<K, L, R> {
-  claim result.state.is_new(gap)
+  claim result.state.is_new(gap) and result.is_on_time()
+  claim result.is_settled() and result.has_given_what_is_certain()
 
   Nearest { state: State.new(gap), ties: TieBreak { precedes } }
 }
@@ -44,6 +48,7 @@ pub fn Nearest.add_left(edit self, take item: Item<K, L>) {
 
   deadline = @left_deadline(item.key, item.time)
   _ = @state.add_left(item, deadline)
+  proof @stays_on_time_with_more_lefts(old self)
 }
 
 // Adds a right item, and releases those that can't be chosen now that it has come. It may be one.
@@ -53,8 +58,13 @@ pub fn Nearest.add_right(edit self, take item: Item<K, R>) {
 
   key = item.key
   time = item.time
-  id = @admit_right(item) else return
+  id = @admit_right(item) else {
+    proof @is_unchanged_by_loser(old self)
+    return
+  }
+
   (before, after) = neighbors(@state.rights, key, time)
+  proof @takes_only_from_neighbors(old self, id, before, after)
   if before is some(neighbor) { @review_right(neighbor) }
   @review_right(id)
   if after is some(neighbor) { @review_right(neighbor) }
@@ -65,9 +75,9 @@ pub fn Nearest.add_right(edit self, take item: Item<K, R>) {
 fn Nearest.admit_right(edit self, take item: Item<K, R>) -> Id? {
   require not has_passed(@state.right_promise, item.time.micros())
   claim @state.only_gained_right(old @state, old item)
-  claim if result is some(id) {
-    id == old @state.rights.seen.size and @state.rights.held.has(id)
-  }
+  claim if result is some(id) { id == old @state.rights.seen.size }
+  claim @state.rights.held.has(old @state.rights.seen.size) == (result is not none)
+  claim @has_admitted(old self)
 
   time = item.time.micros()
   twin = @state.rights.first_in(item.key, Span { first: time, last: time })
@@ -88,18 +98,45 @@ pub fn Nearest.settle(edit self) -> List<Outcome<K, L, R>> {
   claim @state.has_same_input(old @state)
   claim @state.has_delivered(old @state, result)
   claim every outcome in @state.outbox.outcomes { @is_final(outcome) }
+  claim if (old self).is_on_time() { @is_settled() and @has_given_what_is_certain() }
+
+  @answer_lefts()
+  @review_rights()
+  outcomes = @state.deliver()
+  proof @gives_only_final_outcomes()
+  proof if (old self).is_on_time() {
+    prove @is_on_time()
+    @settles_when_nothing_is_due()
+    @gives_what_is_certain()
+  }
+
+  outcomes
+}
+
+fn Nearest.answer_lefts(edit self) {
+  claim @state.has_same_input(old @state) and @state.lefts.has_nothing_due(@state.right_promise)
+  claim if (old self).is_on_time() { @is_on_time() }
 
   while @state.lefts.next_due(@state.right_promise) is some(id) {
+    invariant @state.has_same_input(old @state)
+    invariant if (old self).is_on_time() { @is_on_time() }
     decreases @state.lefts.held.size
 
     @answer_left(id)
   }
+}
 
-  while @state.rights.next_due(@state.left_promise) is some(id) { @review_right(id) }
+fn Nearest.review_rights(edit self) {
+  claim @state.has_same_input(old @state) and @state.rights.has_nothing_due(@state.left_promise)
+  claim identical(@state.lefts, old @state.lefts)
+  claim if (old self).is_on_time() { @is_on_time() }
 
-  outcomes = @state.deliver()
-  proof @gives_only_final_outcomes()
-  outcomes
+  while @state.rights.next_due(@state.left_promise) is some(id) {
+    invariant @state.has_same_input(old @state) and identical(@state.lefts, old @state.lefts)
+    invariant if (old self).is_on_time() { @is_on_time() }
+
+    @review_right(id)
+  }
 }
 
 fn Nearest.answer_left(edit self, id: Id) {
@@ -107,6 +144,7 @@ fn Nearest.answer_left(edit self, id: Id) {
   require @state.lefts.held[id].deadline is some(time) and has_passed(@state.right_promise, time)
   claim @state.has_same_input(old @state)
   claim @state.lefts.held.size < old @state.lefts.held.size
+  claim if (old self).is_on_time() { @is_on_time() }
 
   left = @state.lefts.held[id].item
   key = copy left.key
@@ -122,6 +160,27 @@ fn Nearest.answer_left(edit self, id: Id) {
   prove @holds_no_twins()
   prove @has_no_early_deadline()
   prove @has_paired_its_choices()
+  prove every other, entry in old @state.lefts.held {
+    other == id
+      or (@state.lefts.held.get(other) is some(now)
+        and identical(now.item, entry.item)
+        and now.deadline == entry.deadline)
+  }
+
+  prove every other: K {
+    every time: Int {
+      if other != key and (old self).is_due_by(other, time) { @is_due_by(other, time) }
+    }
+  }
+
+  prove every other: Id {
+    if other != best and (old self).right_is_on_time(other) { @right_is_on_time(other) }
+  }
+
+  prove every other: K {
+    if other != key and (old self).lefts_are_on_time(other) { @lefts_are_on_time(other) }
+  }
+
   if best is some(partner) { @review_right(partner) }
   @update_earliest_left(key)
 }
@@ -131,6 +190,14 @@ fn Nearest.review_right(edit self, id: Id) {
   claim @state.has_same_input(old @state)
   claim identical(@state.lefts, old @state.lefts)
     and @state.rights.differs_only_at(old @state.rights, id)
+  claim @right_is_on_time(id)
+  claim every other: Id {
+    if (old self).right_is_on_time(other) { @right_is_on_time(other) }
+  }
+
+  claim every key: K {
+    if (old self).lefts_are_on_time(key) { @lefts_are_on_time(key) }
+  }
 
   span = @territory_of(id)
   if not has_passed(@state.left_promise, span.last) {
@@ -153,6 +220,9 @@ fn Nearest.territory_of(self, id: Id) -> Span {
 
   claim result.first <= result.last
   claim every left: Int { @choice(key, left) != id or result.has(left) }
+  claim every left: Int {
+    if @is_waiting(key, left) and result.has(left) { @choice(key, left) == id }
+  }
 
   right = @state.rights.held[id].item
   (before, after) = neighbors(@state.rights, right.key, right.time)
@@ -167,9 +237,23 @@ fn Nearest.territory_of(self, id: Id) -> Span {
 fn Nearest.update_earliest_left(edit self, key: K) {
   claim @state.has_same_input(old @state)
   claim @state.lefts.held.size == old @state.lefts.held.size
+  claim @lefts_are_on_time(key)
+  claim every other: K {
+    if (old self).lefts_are_on_time(other) { @lefts_are_on_time(other) }
+  }
+
+  claim every id: Id {
+    if (old self).right_is_on_time(id) { @right_is_on_time(id) }
+  }
 
   id = @state.lefts.first_in(key, all_time) else return
   deadline = @left_deadline(key, @state.lefts.time_of(id))
+  prove every _, entry in @state.lefts.held {
+    entry.item.key != key or deadline <= @last_chance(key, entry.item.time)
+  } by {
+    @runs_out_in_order(key, @state.lefts.seen[id].time, entry.item.time)
+  }
+
   @state.set_left_deadline(id, deadline)
 }
 
@@ -212,5 +296,7 @@ fn neighbors<K: Key + Ordered + Copy + Owned, R: Owned>(
   key: K,
   time: Moment,
 ) -> (Id?, Id?) {
+  claim are_neighbors(rights, key, time, result.0, result.1)
+
   (rights.last_in(key, all_time.before(time)), rights.first_in(key, all_time.after(time)))
 }

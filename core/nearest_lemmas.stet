@@ -59,3 +59,183 @@ proof fn Nearest.certain_is_final(self, answer: Answer, outcome: Outcome<K, L, R
     }
   }
 }
+
+// A key's left items run out of chances in order of time.
+proof fn Nearest.runs_out_in_order(self, key: K, earlier: Moment, later: Moment) {
+  require earlier <= later
+  claim @last_chance(key, earlier) <= @last_chance(key, later)
+}
+
+// A right item that loses a tie changes nobody's choice.
+proof fn Nearest.is_unchanged_by_loser(self, was: Nearest<K, L, R>) {
+  require @has_admitted(was) and @state.rights.has_released(was.state.rights.seen.size)
+  claim if was.is_on_time() { @is_on_time() }
+
+  prove every key: K {
+    every left: Int {
+      if @is_waiting(key, left) { @choice(key, left) == was.choice(key, left) }
+    }
+  }
+
+  prove every id: Id {
+    if was.right_is_on_time(id) { @right_is_on_time(id) }
+  }
+
+  prove every key: K {
+    if was.lefts_are_on_time(key) { @lefts_are_on_time(key) }
+  }
+}
+
+// A new right item only takes left items from its two neighbors.
+proof fn Nearest.takes_only_from_neighbors(
+  self,
+  was: Nearest<K, L, R>,
+  id: Id,
+  before: Id?,
+  after: Id?,
+) {
+  require @has_admitted(was) and id == was.state.rights.seen.size and @state.rights.held.has(id)
+
+  spec item = @state.rights.seen[id]
+
+  require are_neighbors(@state.rights, item.key, item.time, before, after)
+
+  claim every other: Id {
+    if other != id and other != before and other != after and was.right_is_on_time(other) {
+      @right_is_on_time(other)
+    }
+  }
+
+  claim every key: K {
+    if key != item.key and was.lefts_are_on_time(key) { @lefts_are_on_time(key) }
+  }
+
+  prove every key: K {
+    every left: Int {
+      key == item.key or @choice(key, left) == was.choice(key, left)
+    }
+  }
+
+  prove every key: K {
+    every left: Int {
+      if was.choice(key, left) is some(other)
+          and @state.rights.held.has(other)
+          and other != before
+          and other != after {
+        @choice(key, left) == other
+      }
+    }
+  } by {
+    @is_shielded(was, before, after, key, left)
+  }
+}
+
+proof fn Nearest.settles_when_nothing_is_due(self) {
+  require @is_on_time()
+  require @state.lefts.has_nothing_due(@state.right_promise)
+    and @state.rights.has_nothing_due(@state.left_promise)
+  claim @is_settled()
+
+  prove every _, entry in @state.lefts.held {
+    @lefts_are_on_time(entry.item.key) and @left_has_chance(entry.item)
+  }
+}
+
+proof fn Nearest.gives_what_is_certain(self) {
+  require @is_settled()
+  claim @has_given_what_is_certain()
+
+  unfold @state.accounts_for_lefts()
+  unfold @state.accounts_for_rights()
+  @gives_only_what_is_certain()
+  prove every left: Int {
+    every right: Int {
+      if @is_certain(:pair(left, right)) { @state.times_paired(left, right) == 1 }
+    }
+  }
+
+  prove every left: Int {
+    if @is_certain(:unmatched_left(left)) { @state.outbox.times(:unmatched_left(left)) == 1 }
+  }
+
+  prove every right: Int {
+    if @is_certain(:unmatched_right(right)) { @state.outbox.times(:unmatched_right(right)) == 1 }
+  }
+}
+
+proof fn Nearest.stays_on_time_with_more_lefts(self, was: Nearest<K, L, R>) {
+  spec id = was.state.lefts.seen.size
+
+  require identical(@ties, was.ties)
+    and identical(@state.rights, was.state.rights)
+    and @state.has_same_terms(was.state)
+  require @state.lefts.differs_only_at(was.state.lefts, id)
+  require @state.lefts.held.get(id) is some(entry)
+    and entry.deadline == @last_chance(entry.item.key, entry.item.time)
+
+  claim if was.is_on_time() { @is_on_time() }
+
+  prove every other, entry in was.state.lefts.held {
+    identical(@state.lefts.held.get(other), some(entry))
+  }
+
+  prove every right: Int {
+    if was.is_chosen_by_held(right) { @is_chosen_by_held(right) }
+  }
+
+  prove every key: K {
+    every time: Int {
+      if was.is_due_by(key, time) { @is_due_by(key, time) }
+    }
+  }
+
+  prove every right: Id {
+    if was.right_is_on_time(right) { @right_is_on_time(right) }
+  }
+
+  prove every key: K {
+    if was.lefts_are_on_time(key) { @lefts_are_on_time(key) }
+  }
+}
+
+// A left item keeps its choice if another held item lies between that and the new one.
+proof fn Nearest.is_shielded(
+  self,
+  was: Nearest<K, L, R>,
+  before: Id?,
+  after: Id?,
+  key: K,
+  left: Int,
+) {
+  spec id = was.state.rights.seen.size
+
+  require @has_admitted(was) and @state.rights.held.has(id)
+
+  spec item = @state.rights.seen[id]
+
+  require are_neighbors(@state.rights, item.key, item.time, before, after)
+
+  claim if was.choice(key, left) is some(other)
+      and @state.rights.held.has(other)
+      and other != before
+      and other != after {
+    @choice(key, left) == other
+  }
+
+  if was.choice(key, left) is some(other)
+      and @state.rights.held.has(other)
+      and other != before
+      and other != after
+      and @choice(key, left) == id {
+    chosen = @state.rights.held[other].item
+    prove chosen.key == key and item.key == key and chosen.time != item.time
+    prove not prefers(left, chosen.time.micros(), item.time.micros())
+    if (if chosen.time < item.time { before } else { after }) is some(between) {
+      rival = was.state.rights.seen[between]
+      prove identical(rival, @state.rights.held[between].item)
+      prove chosen.time < rival.time < item.time or item.time < rival.time < chosen.time
+      prove is_candidate(@state.gap, key, left, rival)
+      prove prefers(left, rival.time.micros(), chosen.time.micros())
+    }
+  }
+}

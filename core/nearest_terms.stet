@@ -143,3 +143,80 @@ spec fn Nearest.has_paired_its_choices(self) -> Bool {
     }
   }
 }
+
+// Whether each answer that's certain has been given once, and no other has been given.
+pub spec fn Nearest.has_given_what_is_certain(self) -> Bool {
+  every answer: Answer { @state.outbox.times(answer) == once_if(@is_certain(answer)) }
+}
+
+// Whether the items that are held are exactly those that can still matter.
+pub spec fn Nearest.is_settled(self) -> Bool {
+  (every id, left in @state.lefts.seen { @state.lefts.held.has(id) == @left_has_chance(left) })
+    and every id, _ in @state.rights.seen {
+      @state.rights.held.has(id) == (@right_has_chance(id) or @is_chosen_by_held(id))
+    }
+}
+
+spec fn Nearest.is_chosen_by_held(self, right: Int) -> Bool {
+  any _, entry in @state.lefts.held { @choice(entry.item.key, entry.item.time.micros()) == right }
+}
+
+// Whether everything will be looked at in time. The join's helpers break this and then restore it,
+// so it can't be a claim on the type.
+pub spec fn Nearest.is_on_time(self) -> Bool {
+  (every id, _ in @state.rights.held { @right_is_on_time(id) })
+    and every key: K { @lefts_are_on_time(key) }
+}
+
+// Whether a right item has been released, is due, or has a reason to be held. With a deadline, the
+// reason is a left item that could come at that time. Without one, it's a left item that's held.
+spec fn Nearest.right_is_on_time(self, id: Id) -> Bool {
+  entry = @state.rights.held.get(id) else return true
+  match entry.deadline {
+    some(time) => not may_bring(@state.left_promise, time) or @choice(entry.item.key, time) == id
+    none => @is_chosen_by_held(id)
+  }
+}
+
+// Whether one of a key's left items will be due by the time that any of them runs out of chances.
+spec fn Nearest.lefts_are_on_time(self, key: K) -> Bool {
+  every _, entry in @state.lefts.held {
+    entry.item.key != key or @is_due_by(key, @last_chance(key, entry.item.time))
+  }
+}
+
+spec fn Nearest.is_due_by(self, key: K, time: Int) -> Bool {
+  any _, entry in @state.lefts.held {
+    entry.item.key == key and entry.deadline is some(deadline) and deadline <= time
+  }
+}
+
+// Whether the only change is one more right item, which may have replaced one with its key and
+// time.
+spec fn Nearest.has_admitted(self, was: Nearest<K, L, R>) -> Bool {
+  newest = was.state.rights.seen.size
+  @state.rights.seen.size == newest + 1
+    and @state.only_gained_right(was.state, @state.rights.seen[newest])
+    and identical(@ties, was.ties)
+    and identical(@state.lefts, was.state.lefts)
+    and (every id, entry in @state.rights.held {
+      id == newest or identical(was.state.rights.held.get(id), some(entry))
+    })
+    and every key: K {
+      every left: Int {
+        @choice(key, left) == newest or @choice(key, left) == was.choice(key, left)
+      }
+    }
+}
+
+// Whether these are the held items with this key that are just before and just after a time.
+spec fn are_neighbors<K: Key + Ordered + Copy + Owned, R: Owned>(
+  rights: Shelf<K, R>,
+  key: K,
+  time: Moment,
+  before: Id?,
+  after: Id?,
+) -> Bool {
+  rights.is_last_in(key, all_time.before(time), before)
+    and rights.is_first_in(key, all_time.after(time), after)
+}

@@ -61,8 +61,33 @@ pub spec fn Shelf.holds_same(self, was: Shelf<K, V>) -> Bool {
   }
 }
 
+pub spec fn Shelf.has_nothing_due(self, other: Promise) -> Bool {
+  every _, entry in @held { entry.deadline is not some(time) or may_bring(other, time) }
+}
+
 // Whether an item with this id was added, and is no longer held.
 pub spec fn Shelf.has_released(self, id: Int) -> Bool { 0 <= id < @seen.size and not @held.has(id) }
+
+// Whether this is the earliest item that has the key and a time in the span, or there's no such
+// item.
+pub spec fn Shelf.is_first_in(self, key: K, span: Span, found: Id?) -> Bool {
+  (found is not some(id) or (@held.has(id) and is_in(@held[id].item, key, span)))
+    and every _, entry in @held {
+      if is_in(entry.item, key, span) {
+        found is some(id) and @held[id].item.time <= entry.item.time
+      }
+    }
+}
+
+// Whether this is the latest item that has the key and a time in the span, or there's no such item.
+pub spec fn Shelf.is_last_in(self, key: K, span: Span, found: Id?) -> Bool {
+  (found is not some(id) or (@held.has(id) and is_in(@held[id].item, key, span)))
+    and every _, entry in @held {
+      if is_in(entry.item, key, span) {
+        found is some(id) and @held[id].item.time >= entry.item.time
+      }
+    }
+}
 
 pub fn Shelf.new() -> Shelf<K, V> {
   claim result.held.is_empty() and result.seen.size == 0
@@ -134,7 +159,7 @@ pub fn Shelf.next_due(self, other: Promise) -> Id? {
   claim match result {
     some(id) =>
       @held.get(id) is some(entry) and entry.deadline is some(time) and not may_bring(other, time)
-    none => every _, entry in @held { entry.deadline is not some(time) or may_bring(other, time) }
+    none => @has_nothing_due(other)
   }
 
   (deadline, id) = (try @by_deadline.first()).key
@@ -167,12 +192,7 @@ pub fn Shelf.all_in(self, key: K, span: Span) -> List<Id> {
 
 // Returns the earliest item that has this key and a time in the span.
 pub fn Shelf.first_in(self, key: K, span: Span) -> Id? {
-  claim if result is some(id) { @held.has(id) and is_in(@held[id].item, key, span) }
-  claim every _, entry in @held {
-    if is_in(entry.item, key, span) {
-      result is some(id) and @held[id].item.time <= entry.item.time
-    }
-  }
+  claim @is_first_in(key, span, result)
 
   var places = @range(key, span)
   (try places.next()).key.2
@@ -180,12 +200,7 @@ pub fn Shelf.first_in(self, key: K, span: Span) -> Id? {
 
 // Returns the latest item that has this key and a time in the span.
 pub fn Shelf.last_in(self, key: K, span: Span) -> Id? {
-  claim if result is some(id) { @held.has(id) and is_in(@held[id].item, key, span) }
-  claim every _, entry in @held {
-    if is_in(entry.item, key, span) {
-      result is some(id) and @held[id].item.time >= entry.item.time
-    }
-  }
+  claim @is_last_in(key, span, result)
 
   var places = @range(key, span).descending()
   (try places.next()).key.2
