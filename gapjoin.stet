@@ -7,9 +7,9 @@
 pub module
 
 import ./core/all_pairs { AllPairs }
-import ./core/complete_join { fits }
+import ./core/complete_join { Lists, fits }
 import ./core/gap
-import ./core/items { has_pair }
+import ./core/items { Answer, has_pair }
 import ./core/nearest { Nearest }
 import ./core/promise { has_passed, may_bring }
 import ./core/state { State }
@@ -49,14 +49,28 @@ type Kind<K: Key + Ordered + Copy + Owned, L: Copy + Owned, R: Copy + Owned> =
 pub type Join<K: Key + Ordered + Copy + Owned, L: Copy + Owned, R: Copy + Owned> {
   kind: Kind<K, L, R>,
 }
-  claim @state().outbox.pending.is_empty()
-  claim @are_final(@state().outbox.outcomes)
-  claim @kind is not :all_pairs(join) or (join.is_settled() and join.has_given_what_is_certain())
-  claim @kind is not :nearest(join)
-    or (join.is_on_time() and join.is_settled() and join.has_given_what_is_certain())
+  // Each answer holds items that were added. An item that's no longer held has been in a pair, or
+  // has been reported unmatched once, and never both.
+  claim @state().reports_what_was_added()
+  claim @state().accounts_for_lefts() and @state().accounts_for_rights()
+
+  // Every answer has been returned, and none could turn out to be wrong.
+  claim @state().outbox.pending.is_empty() and @are_final(@returned())
+
+  // Each answer that's certain has been given once, and only the items that can matter are held.
+  claim match @kind {
+    :all_pairs(join) => join.has_given_what_is_certain() and join.is_settled()
+    :nearest(join) => join.has_given_what_is_certain() and join.is_settled() and join.is_on_time()
+  }
+
+  // So once both streams have ended, the results are those of a join of the complete lists.
+  claim if @left_promise() == :ended and @right_promise() == :ended {
+    @lists().is_joined_by(@returned(), @answers())
+  }
+
   claim every pub method {
-    @state().gap == (old self).state().gap
-      and (@kind is :all_pairs(_)) == (old @kind is :all_pairs(_))
+    @lists().gap == (old self).lists().gap
+      and identical(@lists().nearest, (old self).lists().nearest)
   }
 
 // Returns a join that pairs each left item with every right item that has its key and is within
@@ -73,7 +87,10 @@ pub fn Join.all_pairs(gap: Gap) -> Join<K, L, R> {
 pub fn Join.nearest<K: Key + Ordered + Copy + Owned, L: Copy + Owned, R: Ordered + Copy + Owned>(
   gap: Gap,
 ) -> Join<K, L, R> {
-  claim result.kind is :nearest(_) and result.state().is_new(gap)
+  claim result.state().is_new(gap)
+  claim result.kind is :nearest(join) and every a: R {
+    every b: R { join.ties.precedes(a, b) == (a < b) }
+  }
 
   Join.nearest_by(gap, is_less)
 }
@@ -82,7 +99,8 @@ pub fn Join.nearest<K: Key + Ordered + Copy + Owned, L: Copy + Owned, R: Ordered
 // has to be an order, as `<` is. Where it prefers neither, the first to arrive wins, so compare
 // something unique, such as an id, if the results mustn't depend on the order of arrival.
 pub fn Join.nearest_by(gap: Gap, take precedes: fn(R, R) -> Bool) -> Join<K, L, R> {
-  claim result.kind is :nearest(_) and result.state().is_new(gap)
+  claim result.state().is_new(gap)
+  claim result.kind is :nearest(join) and identical(join.ties.precedes, old precedes)
 
   Join { kind: :nearest(Nearest.new(gap, precedes)) }
 }
@@ -206,6 +224,7 @@ pub fn Join.end_right(edit self) -> List<Outcome<K, L, R>> {
 pub fn Join.finish(edit self) -> List<Outcome<K, L, R>> {
   claim @state().has_same_items((old self).state()) and @has_returned(old self, result)
   claim @are_final(result) and @left_promise() == :ended and @right_promise() == :ended
+  claim @lists().is_joined_by(@returned(), @answers())
 
   @end_left() + @end_right()
 }
@@ -248,10 +267,23 @@ fn Join.state(self) -> read State<K, L, R> {
   }
 }
 
-// Whether these are all the answers that have been reported since then. So what State claims about
-// its outbox is true of what the caller has been given.
+// Every item that was ever added, and how they're to be joined.
+internal spec fn Join.lists(self) -> Lists<K, L, R> {
+  match @kind {
+    :all_pairs(join) => join.lists()
+    :nearest(join) => join.lists()
+  }
+}
+
+// All that the calls have returned, in order.
+internal spec fn Join.returned(self) -> [Outcome<K, L, R>] { @state().outbox.outcomes }
+
+// Which items each of those outcomes is about.
+internal spec fn Join.answers(self) -> [Answer] { @state().outbox.answers }
+
+// Ties `returned` to what a call really returns.
 spec fn Join.has_returned(self, was: Join<K, L, R>, outcomes: [Outcome<K, L, R>]) -> Bool {
-  identical(@state().outbox.outcomes, was.state().outbox.outcomes + outcomes)
+  identical(@returned(), was.returned() + outcomes)
 }
 
 // Whether these answers are true of the items so far, and stay true whatever else arrives.

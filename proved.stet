@@ -1,18 +1,65 @@
 // This file is only here for its proofs. Generic code is proved for the types that it's called
 // with, so these functions make each call on a join with Text keys.
 
-import ./gapjoin { Gap, Join }
+import ./core/complete_join { Lists }
+import ./core/items { Answer }
+import ./core/nearness { TieBreak }
+import ./gapjoin { Gap, Item, Join, Outcome }
 
 pub type Sample = Join<Text, Text, Int>
 
-pub fn create(gap: Gap, is_nearest: Bool) -> Sample {
-  if is_nearest { Join.nearest(gap) } else { Join.all_pairs(gap) }
+pub fn nearest_by_value(gap: Gap) -> Sample { Join.nearest(gap) }
+
+pub type Call =
+  | add_left(Item<Text, Text>)
+  | add_right(Item<Text, Int>)
+  | promise_left(Moment)
+  | promise_right(Moment)
+  | end_left
+  | end_right
+
+// What a caller has seen: the items that were accepted, and all that the calls returned.
+pub data Run {
+  lefts: List<Item<Text, Text>> = [],
+  rights: List<Item<Text, Int>> = [],
+  outcomes: List<Outcome<Text, Text, Int>> = [],
+  answers: ProofOnly<List<Answer>> = proof_only([]),
 }
 
-pub fn make_each_call(edit join: Sample, key: Text, time: Moment, left: Text, right: Int) {
-  _ = join.add_left(key, time, left)
-  _ = join.add_right(key, time, right)
-  _ = join.promise_left(time)
-  _ = join.promise_right(time)
-  _ = join.finish()
+// The spec's main promise, from the caller's side. Whatever calls are made on a new join, and in
+// whatever order, their results are the join of the two lists of items that were accepted.
+pub fn run_and_finish(gap: Gap, nearest: TieBreak<Int>?, calls: [Call]) -> Run {
+  claim Lists { gap, nearest, lefts: result.lefts, rights: result.rights }.is_joined_by(
+    result.outcomes, result.answers,
+  )
+
+  var join: Sample = match nearest {
+    some(ties) => Join.nearest_by(gap, ties.precedes)
+    none => Join.all_pairs(gap)
+  }
+
+  var run = Run {}
+  for call in calls {
+    invariant identical(join.lists(), Lists { gap, nearest, lefts: run.lefts, rights: run.rights })
+    invariant identical(join.returned(), run.outcomes)
+
+    match call {
+      :add_left(item) => {
+        run.outcomes += join.add_left(item.key, item.time, item.value) catch _ { continue }
+        run.lefts.push(item)
+      }
+      :add_right(item) => {
+        run.outcomes += join.add_right(item.key, item.time, item.value) catch _ { continue }
+        run.rights.push(item)
+      }
+      :promise_left(earliest) => run.outcomes += join.promise_left(earliest)
+      :promise_right(earliest) => run.outcomes += join.promise_right(earliest)
+      :end_left => run.outcomes += join.end_left()
+      :end_right => run.outcomes += join.end_right()
+    }
+  }
+
+  run.outcomes += join.finish()
+  run.answers = proof_only(join.answers())
+  run
 }

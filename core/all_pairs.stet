@@ -5,9 +5,9 @@
 
 import ./complete_join { Lists, fits }
 import ./gap { Gap, left_times, right_times }
-import ./items { Answer, Item, Outcome, has_pair }
+import ./items { Answer, Item, Outcome, has_pair, once_if }
 import ./promise { Promise, has_passed }
-import ./state { State, once_if }
+import ./state { State }
 
 pub type AllPairs<K: Key + Ordered + Copy + Owned, L: Copy + Owned, R: Copy + Owned> {
   pub readonly state: State<K, L, R>,
@@ -132,6 +132,10 @@ pub fn AllPairs.settle(edit self) -> List<Outcome<K, L, R>> {
   claim @state.has_same_input(old @state) and @is_settled()
   claim @state.has_delivered(old @state, result)
   claim @has_given_what_is_certain()
+  claim if @state.has_ended() {
+    @lists().is_joined_by(@state.outbox.outcomes, @state.outbox.answers)
+  }
+
   claim every outcome in @state.outbox.outcomes { @is_final(outcome) }
 
   @release_lefts()
@@ -140,6 +144,7 @@ pub fn AllPairs.settle(edit self) -> List<Outcome<K, L, R>> {
   prove @is_settled()
   proof @gives_what_is_certain()
   proof @gives_only_final_outcomes()
+  proof @ends_with_complete_join()
   outcomes
 }
 
@@ -264,4 +269,17 @@ proof fn AllPairs.gives_what_is_certain(self) {
 
   unfold @state.accounts_for_lefts()
   unfold @state.accounts_for_rights()
+}
+
+// Once both streams have ended, every answer of the complete join is certain.
+proof fn AllPairs.ends_with_complete_join(self) {
+  require @has_given_what_is_certain()
+  claim if @state.has_ended() {
+    @lists().is_joined_by(@state.outbox.outcomes, @state.outbox.answers)
+  }
+
+  unfold @state.reports_what_was_added()
+  prove every answer: Answer {
+    @state.outbox.answers.count_of(answer) == @state.outbox.times(answer)
+  }
 }

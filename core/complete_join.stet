@@ -2,7 +2,7 @@
 // written from the spec, and none of it is compiled.
 
 import ./gap { Gap, allows }
-import ./items { Answer, Item }
+import ./items { Answer, Item, Outcome, once_if, stands_for }
 import ./nearness { TieBreak, prefers }
 
 // Two lists of items, and how to join them.
@@ -12,6 +12,14 @@ pub spec data Lists<K: Key, L, R: Owned> {
   nearest: TieBreak<R>?,
   lefts: List<Item<K, L>>,
   rights: List<Item<K, R>>,
+}
+
+// Whether the outcomes are exactly the join of the lists, in some order. `answers` says which items
+// each outcome is about.
+pub spec fn Lists.is_joined_by(self, outcomes: [Outcome<K, L, R>], answers: [Answer]) -> Bool {
+  outcomes.size == answers.size
+    and (every at, answer in answers { stands_for(outcomes[at], answer, @lefts, @rights) })
+    and every answer: Answer { answers.count_of(answer) == once_if(@has(answer)) }
 }
 
 // Whether the join of the lists has this answer.

@@ -13,6 +13,10 @@ pub type Outcome<K, L, R> =
 // two items that are equal, so the claims can count each one's answers.
 pub spec type Answer = pair(Int, Int) | unmatched_left(Int) | unmatched_right(Int)
 
+pub spec fn once_if(condition: Bool) -> Int {
+  if condition { 1 } else { 0 }
+}
+
 // Whether an outcome holds exactly the items at an answer's positions.
 pub spec fn stands_for<K, L, R>(
   outcome: Outcome<K, L, R>,

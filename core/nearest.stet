@@ -15,11 +15,11 @@ part nearest_terms, nearest_lemmas
 
 import ./complete_join { Lists, choose, fits, is_candidate, wins }
 import ./gap { Gap, Micros, Span, all_time, allows, right_times }
-import ./items { Answer, Item, Outcome, is_at, stands_for }
+import ./items { Answer, Item, Outcome, is_at, once_if, stands_for }
 import ./nearness { TieBreak, could_win, last_chance, prefers, takes_later, territory }
 import ./promise { Promise, has_passed, may_bring }
 import ./shelf { Id, Shelf }
-import ./state { State, once_if }
+import ./state { State }
 
 pub type Nearest<K: Key + Ordered + Copy + Owned, L: Copy + Owned, R: Copy + Owned> {
   pub readonly state: State<K, L, R>,
@@ -34,7 +34,9 @@ pub type Nearest<K: Key + Ordered + Copy + Owned, L: Copy + Owned, R: Copy + Own
   }
 
 pub fn Nearest.new(gap: Gap, take precedes: fn(R, R) -> Bool) -> Nearest<K, L, R> {
-  claim result.state.is_new(gap) and result.is_on_time()
+  claim result.state.is_new(gap)
+    and identical(result.ties.precedes, old precedes)
+    and result.is_on_time()
   claim result.is_settled() and result.has_given_what_is_certain()
 
   Nearest { state: State.new(gap), ties: TieBreak { precedes } }
@@ -99,6 +101,9 @@ pub fn Nearest.settle(edit self) -> List<Outcome<K, L, R>> {
   claim @state.has_delivered(old @state, result)
   claim every outcome in @state.outbox.outcomes { @is_final(outcome) }
   claim if (old self).is_on_time() { @is_settled() and @has_given_what_is_certain() }
+  claim if (old self).is_on_time() and @state.has_ended() {
+    @lists().is_joined_by(@state.outbox.outcomes, @state.outbox.answers)
+  }
 
   @answer_lefts()
   @review_rights()
@@ -108,6 +113,7 @@ pub fn Nearest.settle(edit self) -> List<Outcome<K, L, R>> {
     prove @is_on_time()
     @settles_when_nothing_is_due()
     @gives_what_is_certain()
+    @ends_with_complete_join()
   }
 
   outcomes

@@ -239,3 +239,16 @@ proof fn Nearest.is_shielded(
     }
   }
 }
+
+// Once both streams have ended, every answer of the complete join is certain.
+proof fn Nearest.ends_with_complete_join(self) {
+  require @has_given_what_is_certain()
+  claim if @state.has_ended() {
+    @lists().is_joined_by(@state.outbox.outcomes, @state.outbox.answers)
+  }
+
+  unfold @state.reports_what_was_added()
+  prove every answer: Answer {
+    @state.outbox.answers.count_of(answer) == @state.outbox.times(answer)
+  }
+}

@@ -3,7 +3,7 @@
 
 import ./complete_join { fits }
 import ./gap { Gap, Micros }
-import ./items { Answer, Item, Outcome, has_pair, stands_for }
+import ./items { Answer, Item, Outcome, has_pair, once_if, stands_for }
 import ./outbox { Outbox }
 import ./promise { Promise, may_bring, stronger }
 import ./shelf { Held, Id, Shelf }
@@ -151,10 +151,6 @@ pub spec fn State.is_paired_right(self, right: Int) -> Bool {
   any left: Int { @times_paired(left, right) > 0 }
 }
 
-pub spec fn once_if(condition: Bool) -> Int {
-  if condition { 1 } else { 0 }
-}
-
 // Whether a right item that may be its partner has ever arrived.
 pub spec fn State.left_has_partner(self, left: Item<K, L>) -> Bool {
   any right in @rights.seen { fits(@gap, left, right) }
@@ -182,6 +178,8 @@ pub spec fn State.is_new(self, gap: Gap) -> Bool {
     and @left_promise == :nothing_yet
     and @right_promise == :nothing_yet
 }
+
+pub spec fn State.has_ended(self) -> Bool { @left_promise == :ended and @right_promise == :ended }
 
 pub spec fn State.has_same_terms(self, was: State<K, L, R>) -> Bool {
   @gap == was.gap and @left_promise == was.left_promise and @right_promise == was.right_promise
