@@ -1,14 +1,37 @@
 // This file is only here for its proofs. Generic code is proved for the types that it's called
 // with, so these functions make each call on a join with Text keys.
 
-import ./core/complete_join { Lists }
+import ./core/complete_join {
+  Lists, choice_ignores_order, choose, decides_every_tie, includes, is_order,
+}
 import ./core/items { Answer }
 import ./core/nearness { TieBreak }
 import ./gapjoin { Gap, Item, Join, Outcome }
 
 pub type Sample = Join<Text, Text, Int>
 
-pub fn nearest_by_value(gap: Gap) -> Sample { Join.nearest(gap) }
+// `Join.nearest` meets the conditions under which the order of arrival can't decide a tie.
+pub fn nearest_by_value(gap: Gap) -> Sample {
+  claim result.lists().nearest is some(ties) and is_order(ties) and decides_every_tie(ties)
+
+  Join.nearest(gap)
+}
+
+pub proof fn partners_ignore_order(
+  gap: Gap,
+  ties: TieBreak<Int>,
+  a: [Item<Text, Int>],
+  b: [Item<Text, Int>],
+  key: Text,
+  time: Int,
+) {
+  require is_order(ties) and decides_every_tie(ties)
+  require includes(a, b) and includes(b, a)
+  claim choose(gap, ties, a, key, time).map(id => a[id])
+    == choose(gap, ties, b, key, time).map(id => b[id])
+
+  choice_ignores_order(gap, ties, a, b, key, time)
+}
 
 pub type Call =
   | add_left(Item<Text, Text>)

@@ -89,3 +89,74 @@ pub spec fn is_candidate<K: Key, R>(gap: Gap, key: K, time: Int, right: Item<K, 
 pub spec fn fits<K: Key, L, R>(gap: Gap, left: Item<K, L>, right: Item<K, R>) -> Bool {
   left.key == right.key and allows(gap, left.time.micros(), right.time.micros())
 }
+
+// The rest of this file shows that `choose` means what the spec does by "nearest", although it goes
+// through the items in the order that they arrived.
+
+// Whether a comparison is consistent, as `<` is. It may prefer neither of two values.
+pub spec fn is_order<R: Owned>(ties: TieBreak<R>) -> Bool {
+  (every a: R { not ties.precedes(a, a) }) and every a: R {
+    every b: R {
+      every c: R {
+        if ties.precedes(a, b) and ties.precedes(b, c) { ties.precedes(a, c) }
+      }
+    }
+  }
+}
+
+// Whether it prefers one of any two values that differ.
+pub spec fn decides_every_tie<R: Owned>(ties: TieBreak<R>) -> Bool {
+  every a: R {
+    every b: R {
+      identical(a, b) or ties.precedes(a, b) or ties.precedes(b, a)
+    }
+  }
+}
+
+// No right item is nearer than the chosen one, or has the same time and a better value.
+pub proof fn nothing_beats_the_choice<K: Key, R: Owned>(
+  gap: Gap,
+  ties: TieBreak<R>,
+  rights: [Item<K, R>],
+  key: K,
+  time: Int,
+) {
+  require is_order(ties)
+  claim if choose(gap, ties, rights, key, time) is some(id) {
+    every rival in rights {
+      if is_candidate(gap, key, time, rival) { not wins(ties, time, rival, rights[id]) }
+    }
+  }
+
+  unfold choose(gap, ties, rights, key, time)
+  if rights.size > 0 {
+    nothing_beats_the_choice(gap, ties, rights[..rights.size - 1], key, time)
+  }
+}
+
+// A left item gets the same partner, in whatever order the right items arrived.
+pub proof fn choice_ignores_order<K: Key, R: Owned>(
+  gap: Gap,
+  ties: TieBreak<R>,
+  a: [Item<K, R>],
+  b: [Item<K, R>],
+  key: K,
+  time: Int,
+) {
+  require is_order(ties) and decides_every_tie(ties)
+  require includes(a, b) and includes(b, a)
+  claim match (choose(gap, ties, a, key, time), choose(gap, ties, b, key, time)) {
+    (some(x), some(y)) => identical(a[x], b[y])
+    (none, none) => true
+    else => false
+  }
+
+  nothing_beats_the_choice(gap, ties, a, key, time)
+  nothing_beats_the_choice(gap, ties, b, key, time)
+}
+
+pub spec fn includes<K, R>(all: [Item<K, R>], part: [Item<K, R>]) -> Bool {
+  every item in part {
+    any other in all { identical(other, item) }
+  }
+}

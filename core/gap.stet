@@ -33,6 +33,11 @@ pub data Gap { least: Duration, most: Duration } where least <= most
 // The right item may be up to `limit` before or after the left one.
 pub fn Gap.within(limit: Duration) -> Gap {
   require limit >= 0s
+  claim every left: Int {
+    every right: Int {
+      allows(result, left, right) == ((right - left).abs() <= limit.micros())
+    }
+  }
 
   Gap { least: -limit, most: limit }
 }
@@ -40,6 +45,11 @@ pub fn Gap.within(limit: Duration) -> Gap {
 // The right item may be up to `limit` after the left one, as a reply is after its request.
 pub fn Gap.right_after(limit: Duration) -> Gap {
   require limit >= 0s
+  claim every left: Int {
+    every right: Int {
+      allows(result, left, right) == (left <= right <= left + limit.micros())
+    }
+  }
 
   Gap { least: 0s, most: limit }
 }
@@ -47,6 +57,11 @@ pub fn Gap.right_after(limit: Duration) -> Gap {
 // The right item may be up to `limit` before the left one, as a quote is before a trade.
 pub fn Gap.right_before(limit: Duration) -> Gap {
   require limit >= 0s
+  claim every left: Int {
+    every right: Int {
+      allows(result, left, right) == (right <= left <= right + limit.micros())
+    }
+  }
 
   Gap { least: -limit, most: 0s }
 }
