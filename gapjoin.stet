@@ -244,6 +244,8 @@ pub fn Join.held_right(self) -> Size { @state().rights.held.size }
 fn is_less<R: Ordered>(a: R, b: R) -> Bool { a < b }
 
 fn refuse_if_late(time: Moment, promise: Promise) fails Late {
+  claim fails == has_passed(promise, time.micros())
+
   if has_passed(promise, time.micros()) { fail Late { time, promise } }
 }
 

@@ -1,6 +1,9 @@
 // This file is only here for its proofs. Generic code is proved for the types that it's called
 // with, so these functions make each call on a join with Text keys.
 
+must only panic explicitly
+must terminate
+
 import ./core/complete_join {
   Lists, choice_ignores_order, choose, decides_every_tie, includes, is_order,
 }

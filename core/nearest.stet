@@ -88,8 +88,7 @@ fn Nearest.admit_right(edit self, take item: Item<K, R>) -> Id? {
   // Of two with the same key and time, every left item would choose the same one. Neither has been
   // chosen yet, because no answer is given while an item could still arrive to tie with it.
   other = twin else return id
-  is_better =
-    @ties.precedes(@state.rights.held[id].item.value, @state.rights.held[other].item.value)
+  is_better = @ties.precedes(@state.rights.item(id).value, @state.rights.item(other).value)
   @state.release_right(if is_better { other } else { id })
   if is_better { id } else { none }
 }
@@ -137,22 +136,27 @@ fn Nearest.review_rights(edit self) {
   claim identical(@state.lefts, old @state.lefts)
   claim if (old self).is_on_time() { @is_on_time() }
 
-  while @state.rights.next_due(@state.left_promise) is some(id) {
+  // A review leaves its item not due, so none needs a second one.
+  count = @state.rights.held.size
+  for done in 0..count {
     invariant @state.has_same_input(old @state) and identical(@state.lefts, old @state.lefts)
     invariant if (old self).is_on_time() { @is_on_time() }
+    invariant @state.rights.due_count(@state.left_promise) <= count - done
 
+    id = @state.rights.next_due(@state.left_promise) else return
     @review_right(id)
   }
 }
 
 fn Nearest.answer_left(edit self, id: Id) {
-  require @state.lefts.held.has(id)
-  require @state.lefts.held[id].deadline is some(time) and has_passed(@state.right_promise, time)
+  proved require @state.lefts.held.has(id)
+  proved require @state.lefts.held[id].deadline is some(time)
+    and has_passed(@state.right_promise, time)
   claim @state.has_same_input(old @state)
   claim @state.lefts.held.size < old @state.lefts.held.size
   claim if (old self).is_on_time() { @is_on_time() }
 
-  left = @state.lefts.held[id].item
+  left = @state.lefts.item(id)
   key = copy left.key
   best = @best_partner(key, left.time)
   if best is some(partner) { @state.pair(id, partner) }
@@ -192,10 +196,15 @@ fn Nearest.answer_left(edit self, id: Id) {
 }
 
 fn Nearest.review_right(edit self, id: Id) {
-  require @state.rights.held.has(id)
+  proved require @state.rights.held.has(id)
   claim @state.has_same_input(old @state)
   claim identical(@state.lefts, old @state.lefts)
     and @state.rights.differs_only_at(old @state.rights, id)
+  claim if (old @state.rights.held)[id].is_due(@state.left_promise) {
+    @state.rights.due_count(@state.left_promise)
+      < (old @state.rights).due_count(@state.left_promise)
+  }
+
   claim @right_is_on_time(id)
   claim every other: Id {
     if (old self).right_is_on_time(other) { @right_is_on_time(other) }
@@ -208,7 +217,7 @@ fn Nearest.review_right(edit self, id: Id) {
   span = @territory_of(id)
   if not has_passed(@state.left_promise, span.last) {
     @state.set_right_deadline(id, span.last)
-  } else if @state.lefts.first_in(@state.rights.held[id].item.key, span) is not none {
+  } else if @state.lefts.first_in(@state.rights.item(id).key, span) is not none {
     @state.set_right_deadline(id, none)
   } else {
     prove every left: Int {
@@ -221,7 +230,7 @@ fn Nearest.review_right(edit self, id: Id) {
 
 // The times of the left items that would choose this right item over the others that are held.
 fn Nearest.territory_of(self, id: Id) -> Span {
-  require @state.rights.held.has(id)
+  proved require @state.rights.held.has(id)
   spec key = @state.rights.seen[id].key
 
   claim result.first <= result.last
@@ -230,13 +239,13 @@ fn Nearest.territory_of(self, id: Id) -> Span {
     if @is_waiting(key, left) and result.has(left) { @choice(key, left) == id }
   }
 
-  right = @state.rights.held[id].item
+  right = @state.rights.item(id)
   (before, after) = neighbors(@state.rights, right.key, right.time)
   territory(
     @state.gap,
-    before.map(neighbor => @state.rights.time_of(neighbor)),
+    before.map(neighbor => @state.rights.item(neighbor).time),
     right.time,
-    after.map(neighbor => @state.rights.time_of(neighbor)),
+    after.map(neighbor => @state.rights.item(neighbor).time),
   )
 }
 
@@ -253,7 +262,7 @@ fn Nearest.update_earliest_left(edit self, key: K) {
   }
 
   id = @state.lefts.first_in(key, all_time) else return
-  deadline = @left_deadline(key, @state.lefts.time_of(id))
+  deadline = @left_deadline(key, @state.lefts.item(id).time)
   prove every _, entry in @state.lefts.held {
     entry.item.key != key or deadline <= @last_chance(key, entry.item.time)
   } by {
@@ -266,7 +275,7 @@ fn Nearest.update_earliest_left(edit self, key: K) {
 fn Nearest.left_deadline(self, key: K, time: Moment) -> Micros {
   claim if @is_waiting(key, time.micros()) { result == @last_chance(key, time) }
 
-  last_chance(@state.gap, time, @best_partner(key, time).map(id => @state.rights.time_of(id)))
+  last_chance(@state.gap, time, @best_partner(key, time).map(id => @state.rights.item(id).time))
 }
 
 // Returns the held right item that a left item with this key and time would choose.
@@ -294,7 +303,7 @@ fn Nearest.best_partner(self, key: K, time: Moment) -> Id? {
   earlier = @state.rights.last_in(key, window.before(time))
   later = @state.rights.first_in(key, window.starting(time))
   (some(a), some(b)) = (earlier, later) else return earlier else later
-  if takes_later(time, @state.rights.time_of(a), @state.rights.time_of(b)) { b } else { a }
+  if takes_later(time, @state.rights.item(a).time, @state.rights.item(b).time) { b } else { a }
 }
 
 fn neighbors<K: Key + Ordered + Copy + Owned, R: Owned>(

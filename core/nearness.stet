@@ -17,8 +17,8 @@ pub spec fn beats(gap: Gap, left: Int, rival: Moment?, right: Int) -> Bool {
 }
 
 // Whether a left item would take a partner that's at or after its time over one that's before it.
-pub fn takes_later(left: Moment, earlier: Moment, later: Moment) -> Bool {
-  require earlier < left <= later
+internal fn takes_later(left: Moment, earlier: Moment, later: Moment) -> Bool {
+  proved require earlier < left <= later
   claim result == prefers(left.micros(), later.micros(), earlier.micros())
 
   later - left < left - earlier
@@ -31,8 +31,8 @@ pub spec fn could_win(gap: Gap, left: Int, best: Moment?, right: Int) -> Bool {
 }
 
 // The last time at which a new right item could change a left item's answer.
-pub fn last_chance(gap: Gap, left: Moment, best: Moment?) -> Micros {
-  require best is not some(time) or right_times(gap, left).has(time.micros())
+internal fn last_chance(gap: Gap, left: Moment, best: Moment?) -> Micros {
+  proved require best is not some(time) or right_times(gap, left).has(time.micros())
   claim could_win(gap, left.micros(), best, result)
   claim every right: Int {
     right <= result or not could_win(gap, left.micros(), best, right)
@@ -48,9 +48,9 @@ pub fn last_chance(gap: Gap, left: Moment, best: Moment?) -> Micros {
 
 // The times of the left items that would choose a right item, given the right items just before
 // and after it.
-pub fn territory(gap: Gap, before: Moment?, right: Moment, after: Moment?) -> Span {
-  require before is not some(earlier) or earlier < right
-  require after is not some(later) or right < later
+internal fn territory(gap: Gap, before: Moment?, right: Moment, after: Moment?) -> Span {
+  proved require before is not some(earlier) or earlier < right
+  proved require after is not some(later) or right < later
   claim result.first <= result.last
   claim every left: Int {
     result.has(left)

@@ -15,6 +15,8 @@ pub data Held<K, V> {
   deadline: Micros? = none,
 }
 
+// The methods that take an id have a `proved require`. They're `internal`, because each user's
+// release would have to prove that again if they were `pub`.
 pub type Shelf<K: Key + Ordered + Copy + Owned, V: Owned> {
   pub readonly held: Map<Id, Held<K, V>>,
   by_key: SortedMap<(K, Int, Id), ()>,
@@ -55,10 +57,19 @@ pub spec fn Shelf.differs_only_at(self, was: Shelf<K, V>, id: Id) -> Bool {
 
 // Whether the same items are held, with the same deadlines.
 pub spec fn Shelf.holds_same(self, was: Shelf<K, V>) -> Bool {
-  every id: Id {
-    @held.has(id) == was.held.has(id)
-      and (not @held.has(id) or @held[id].deadline == was.held[id].deadline)
+  (every id, _ in was.held { @held.has(id) }) and every id, entry in @held {
+    was.held.get(id) is some(before)
+      and identical(entry.item, before.item)
+      and entry.deadline == before.deadline
   }
+}
+
+pub spec fn Held.is_due(self, other: Promise) -> Bool {
+  @deadline is some(time) and not may_bring(other, time)
+}
+
+pub spec fn Shelf.due_count(self, other: Promise) -> Int {
+  @held.entry_list().count(entry => entry.value.is_due(other))
 }
 
 pub spec fn Shelf.has_nothing_due(self, other: Promise) -> Bool {
@@ -109,24 +120,24 @@ pub fn Shelf.add(edit self, take entry: Held<K, V>) -> Id {
   id
 }
 
-pub fn Shelf.remove(edit self, id: Id) -> Held<K, V> {
-  require @held.has(id)
+internal fn Shelf.remove(edit self, id: Id) -> Held<K, V> {
+  proved require @held.has(id)
   claim identical(result, (old @held)[id]) and not @held.has(id)
   claim @differs_only_at(old self, id) and identical(@seen, old @seen)
   claim @held.size == old @held.size - 1
 
-  entry = @held.swap_remove(id) else panic("the id is held")
+  entry = @held.swap_remove(id) else never
   _ = @by_key.remove((entry.item.key, entry.item.time.micros(), id))
   if entry.deadline is some(deadline) { _ = @by_deadline.remove((deadline, id)) }
   entry
 }
 
 // Returns a copy of the item, for the pair that it's in.
-pub fn Shelf.mark_matched<K: Key + Ordered + Copy + Owned, V: Copy + Owned>(
+internal fn Shelf.mark_matched<K: Key + Ordered + Copy + Owned, V: Copy + Owned>(
   edit self,
   id: Id,
 ) -> Item<K, V> {
-  require @held.has(id)
+  proved require @held.has(id)
   claim identical(@held.get(id), some(Held { ..(old @held)[id], is_matched: true }))
   claim @differs_only_at(old self, id) and identical(@seen, old @seen)
   claim identical(result, @seen[id]) and @held.size == old @held.size
@@ -136,8 +147,8 @@ pub fn Shelf.mark_matched<K: Key + Ordered + Copy + Owned, V: Copy + Owned>(
   entry.item
 }
 
-pub fn Shelf.set_deadline(edit self, id: Id, deadline: Micros?) {
-  require @held.has(id)
+internal fn Shelf.set_deadline(edit self, id: Id, deadline: Micros?) {
+  proved require @held.has(id)
   claim identical(@held.get(id), some(Held { ..(old @held)[id], deadline }))
   claim @held.size == old @held.size
   claim @differs_only_at(old self, id) and identical(@seen, old @seen)
@@ -148,10 +159,10 @@ pub fn Shelf.set_deadline(edit self, id: Id, deadline: Micros?) {
   if deadline is some(time) { _ = @by_deadline.put((time, id), ()) }
 }
 
-pub fn Shelf.time_of(self, id: Id) -> Moment {
-  require @held.has(id)
+internal fn Shelf.item(self, id: Id) -> read Item<K, V> {
+  proved require @held.has(id)
 
-  @held[id].item.time
+  @held[id].item
 }
 
 // Returns the item with the earliest deadline, if the other stream's promise has passed that.

@@ -48,8 +48,8 @@ pub fn State.add_right(edit self, take item: Item<K, R>, deadline: Micros?) -> I
   @rights.add(Held { item, deadline })
 }
 
-pub fn State.set_left_deadline(edit self, id: Id, deadline: Micros?) {
-  require @lefts.held.has(id)
+internal fn State.set_left_deadline(edit self, id: Id, deadline: Micros?) {
+  proved require @lefts.held.has(id)
   claim @has_same_input(old self) and @lefts.differs_only_at(old @lefts, id)
   claim @lefts.held.get(id) is some(entry) and entry.deadline == deadline
   claim @lefts.held.size == old @lefts.held.size
@@ -57,8 +57,8 @@ pub fn State.set_left_deadline(edit self, id: Id, deadline: Micros?) {
   @lefts.set_deadline(id, deadline)
 }
 
-pub fn State.set_right_deadline(edit self, id: Id, deadline: Micros?) {
-  require @rights.held.has(id)
+internal fn State.set_right_deadline(edit self, id: Id, deadline: Micros?) {
+  proved require @rights.held.has(id)
   claim @has_same_input(old self) and @rights.differs_only_at(old @rights, id)
   claim @rights.held.get(id) is some(entry) and entry.deadline == deadline
   claim @rights.held.size == old @rights.held.size
@@ -67,8 +67,8 @@ pub fn State.set_right_deadline(edit self, id: Id, deadline: Micros?) {
 }
 
 // Reports two held items as a pair.
-pub fn State.pair(edit self, left: Id, right: Id) {
-  require @lefts.held.has(left) and @rights.held.has(right)
+internal fn State.pair(edit self, left: Id, right: Id) {
+  proved require @lefts.held.has(left) and @rights.held.has(right)
   claim @has_same_input(old self) and @holds_same(old self)
   claim @lefts.held.size == old @lefts.held.size
   claim every a: Int {
@@ -79,11 +79,18 @@ pub fn State.pair(edit self, left: Id, right: Id) {
 
   outcome: Outcome<K, L, R> = :pair(@lefts.mark_matched(left), @rights.mark_matched(right))
   @outbox.push(outcome, proof_only(:pair(left, right)))
+  prove every id: Int {
+    @is_paired_left(id) == (id == left or (old self).is_paired_left(id))
+  }
+
+  prove every id: Int {
+    @is_paired_right(id) == (id == right or (old self).is_paired_right(id))
+  }
 }
 
 // Stops holding a left item, and reports it if it was never in a pair.
-pub fn State.release_left(edit self, id: Id) {
-  require @lefts.held.has(id)
+internal fn State.release_left(edit self, id: Id) {
+  proved require @lefts.held.has(id)
   claim @lefts.held.size < old @lefts.held.size
   claim not @lefts.held.has(id) and @lefts.differs_only_at(old @lefts, id)
   claim @has_same_input(old self) and @has_same_pairs(old self)
@@ -95,8 +102,8 @@ pub fn State.release_left(edit self, id: Id) {
 }
 
 // Stops holding a right item, and reports it if it was never in a pair.
-pub fn State.release_right(edit self, id: Id) {
-  require @rights.held.has(id)
+internal fn State.release_right(edit self, id: Id) {
+  proved require @rights.held.has(id)
   claim @rights.held.size < old @rights.held.size
   claim not @rights.held.has(id) and @rights.differs_only_at(old @rights, id)
   claim @has_same_input(old self) and @has_same_pairs(old self)
