@@ -64,8 +64,9 @@ pub type Join<K: Key + Ordered + Copy + Owned, L: Copy + Owned, R: Copy + Owned>
   }
 
   // So once both streams have ended, the results are those of a join of the complete lists.
-  claim if @left_promise() == :ended and @right_promise() == :ended {
-    @lists().is_joined_by(@returned(), @answers())
+  claim match @kind {
+    :all_pairs(join) => join.is_complete_if_ended()
+    :nearest(join) => join.is_complete_if_ended()
   }
 
   claim every pub method {

@@ -132,9 +132,7 @@ pub fn AllPairs.settle(edit self) -> List<Outcome<K, L, R>> {
   claim @state.has_same_input(old @state) and @is_settled()
   claim @state.has_delivered(old @state, result)
   claim @has_given_what_is_certain()
-  claim if @state.has_ended() {
-    @lists().is_joined_by(@state.outbox.outcomes, @state.outbox.answers)
-  }
+  claim @is_complete_if_ended()
 
   claim every outcome in @state.outbox.outcomes { @is_final(outcome) }
 
@@ -212,6 +210,10 @@ pub spec fn AllPairs.has_given_what_is_certain(self) -> Bool {
   every answer: Answer { @state.outbox.times(answer) == once_if(@is_certain(answer)) }
 }
 
+pub spec fn AllPairs.is_complete_if_ended(self) -> Bool {
+  not @state.has_ended() or @lists().is_joined_by(@state.outbox.outcomes, @state.outbox.answers)
+}
+
 // Each pair that has a new item is among the new outcomes.
 pub proof fn AllPairs.gives_new_pairs(self, was: AllPairs<K, L, R>, outcomes: [Outcome<K, L, R>]) {
   require was.state.outbox.answers.is_prefix_of(@state.outbox.answers)
@@ -274,9 +276,7 @@ proof fn AllPairs.gives_what_is_certain(self) {
 // Once both streams have ended, every answer of the complete join is certain.
 proof fn AllPairs.ends_with_complete_join(self) {
   require @has_given_what_is_certain()
-  claim if @state.has_ended() {
-    @lists().is_joined_by(@state.outbox.outcomes, @state.outbox.answers)
-  }
+  claim @is_complete_if_ended()
 
   unfold @state.reports_what_was_added()
   prove every answer: Answer {

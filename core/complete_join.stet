@@ -17,6 +17,7 @@ pub spec data Lists<K: Key, L, R: Owned> {
 // Whether the outcomes are exactly the join of the lists, in some order. `answers` says which items
 // each outcome is about.
 pub spec fn Lists.is_joined_by(self, outcomes: [Outcome<K, L, R>], answers: [Answer]) -> Bool {
+  opaque
   outcomes.size == answers.size
     and (every at, answer in answers { stands_for(outcomes[at], answer, @lefts, @rights) })
     and every answer: Answer { answers.count_of(answer) == once_if(@has(answer)) }

@@ -83,6 +83,7 @@ fn Nearest.admit_right(edit self, take item: Item<K, R>) -> Id? {
 
   time = item.time.micros()
   twin = @state.rights.first_in(item.key, Span { first: time, last: time })
+  proof @makes_way_for(item)
   id = @state.add_right(item, none)
 
   // Of two with the same key and time, every left item would choose the same one. Neither has been
@@ -100,9 +101,7 @@ pub fn Nearest.settle(edit self) -> List<Outcome<K, L, R>> {
   claim @state.has_delivered(old @state, result)
   claim every outcome in @state.outbox.outcomes { @is_final(outcome) }
   claim if (old self).is_on_time() { @is_settled() and @has_given_what_is_certain() }
-  claim if (old self).is_on_time() and @state.has_ended() {
-    @lists().is_joined_by(@state.outbox.outcomes, @state.outbox.answers)
-  }
+  claim if (old self).is_on_time() { @is_complete_if_ended() }
 
   @answer_lefts()
   @review_rights()

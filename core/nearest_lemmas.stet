@@ -243,12 +243,39 @@ proof fn Nearest.is_shielded(
 // Once both streams have ended, every answer of the complete join is certain.
 proof fn Nearest.ends_with_complete_join(self) {
   require @has_given_what_is_certain()
-  claim if @state.has_ended() {
-    @lists().is_joined_by(@state.outbox.outcomes, @state.outbox.answers)
-  }
+  claim @is_complete_if_ended()
 
   unfold @state.reports_what_was_added()
   prove every answer: Answer {
     @state.outbox.answers.count_of(answer) == @state.outbox.times(answer)
+  }
+}
+
+// What one more right item does to the left items' choices.
+proof fn Nearest.makes_way_for(self, item: Item<K, R>) {
+  require may_bring(@state.right_promise, item.time.micros())
+
+  spec rights = @state.rights.seen + [item]
+
+  claim every key: K {
+    every left: Int {
+      choose(@state.gap, @ties, rights, key, left)
+        == if is_candidate(@state.gap, key, left, item)
+            and (@choice(key, left) is not some(best)
+              or wins(@ties, left, item, @state.rights.seen[best])) {
+                some(@state.rights.seen.size)
+              } else {
+                @choice(key, left)
+              }
+    }
+  } by {
+    unfold choose(@state.gap, @ties, rights, key, left)
+  }
+
+  // Those that have been answered keep theirs.
+  claim every id, left in @state.lefts.seen {
+    @state.lefts.held.has(id)
+      or choose(@state.gap, @ties, rights, left.key, left.time.micros())
+        == @choice(left.key, left.time.micros())
   }
 }

@@ -12,7 +12,15 @@ pub spec fn Nearest.is_certain(self, answer: Answer) -> Bool {
 
 // Whether a right item could still come that would change this item's choice.
 spec fn Nearest.left_has_chance(self, left: Item<K, L>) -> Bool {
-  may_bring(@state.right_promise, @last_chance(left.key, left.time))
+  opaque
+
+  claim result == may_bring(@state.right_promise, @last_chance(left.key, left.time))
+
+  best = @choice(left.key, left.time.micros()).map(id => @state.rights.seen[id].time)
+  any right: Int {
+    may_bring(@state.right_promise, right)
+      and could_win(@state.gap, left.time.micros(), best, right)
+  }
 }
 
 // Whether a left item could still come that would choose this one.
@@ -147,6 +155,10 @@ spec fn Nearest.has_paired_its_choices(self) -> Bool {
 // Whether each answer that's certain has been given once, and no other has been given.
 pub spec fn Nearest.has_given_what_is_certain(self) -> Bool {
   every answer: Answer { @state.outbox.times(answer) == once_if(@is_certain(answer)) }
+}
+
+pub spec fn Nearest.is_complete_if_ended(self) -> Bool {
+  not @state.has_ended() or @lists().is_joined_by(@state.outbox.outcomes, @state.outbox.answers)
 }
 
 // Whether the items that are held are exactly those that can still matter.
