@@ -57,7 +57,6 @@ pub fn AllPairs.add_left(edit self, take item: Item<K, L>) {
   prove every id, right in @state.rights.seen { partners.has(id) == fits(@state.gap, item, right) }
   id = @state.add_left(item, window.last)
   spec before = @state
-  prove before.has_same_pairs(old @state)
   for done, partner in partners {
     invariant @state.has_same_input(before) and @state.holds_same(before)
     invariant every left: Int {
@@ -69,10 +68,6 @@ pub fn AllPairs.add_left(edit self, take item: Item<K, L>) {
     }
 
     @state.pair(id, partner)
-  }
-
-  prove every right: Int {
-    @lists().are_partners(id, right) == any partner in partners { partner == right }
   }
 
   prove every right: Int {
@@ -97,7 +92,6 @@ pub fn AllPairs.add_right(edit self, take item: Item<K, R>) {
   prove every id, left in @state.lefts.seen { partners.has(id) == fits(@state.gap, left, item) }
   id = @state.add_right(item, window.last)
   spec before = @state
-  prove before.has_same_pairs(old @state)
   for done, partner in partners {
     invariant @state.has_same_input(before) and @state.holds_same(before)
     invariant every left: Int {
@@ -226,7 +220,6 @@ pub proof fn AllPairs.gives_new_pairs(self, was: AllPairs<K, L, R>, outcomes: [O
       }
     }
   } by {
-    prove @state.times_paired(a, b) == 1 and was.state.times_paired(a, b) == 0
     @state.has_new_pair(was.state, outcomes, a, b)
   }
 }
@@ -236,38 +229,11 @@ proof fn AllPairs.gives_only_final_outcomes(self) {
   claim every outcome in @state.outbox.outcomes { @is_final(outcome) }
 
   unfold @state.reports_what_was_added()
-  prove every answer in @state.outbox.answers { @state.outbox.times(answer) > 0 }
-  prove every answer in @state.outbox.answers { @is_certain(answer) }
-  prove every at, outcome in @state.outbox.outcomes { @is_final(outcome) } by {
-    answer = @state.outbox.answers[at]
-    prove @is_certain(answer)
-    if answer is :unmatched_left(left) {
-      prove every right, item in @state.rights.seen {
-        not @lists().are_partners(left, right)
-          and not fits(@state.gap, @state.lefts.seen[left], item)
-      }
-    }
-
-    if answer is :unmatched_right(right) {
-      prove every left, item in @state.lefts.seen {
-        not @lists().are_partners(left, right)
-          and not fits(@state.gap, item, @state.rights.seen[right])
-      }
-    }
-  }
 }
 
 proof fn AllPairs.gives_what_is_certain(self) {
   require @is_settled()
   claim @has_given_what_is_certain()
-
-  prove every left: Int {
-    @state.is_paired_left(left) == any right: Int { @lists().are_partners(left, right) }
-  }
-
-  prove every right: Int {
-    @state.is_paired_right(right) == any left: Int { @lists().are_partners(left, right) }
-  }
 
   unfold @state.accounts_for_lefts()
   unfold @state.accounts_for_rights()
@@ -277,9 +243,4 @@ proof fn AllPairs.gives_what_is_certain(self) {
 proof fn AllPairs.ends_with_complete_join(self) {
   require @has_given_what_is_certain()
   claim @is_complete_if_ended()
-
-  unfold @state.reports_what_was_added()
-  prove every answer: Answer {
-    @state.outbox.answers.count_of(answer) == @state.outbox.times(answer)
-  }
 }

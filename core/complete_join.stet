@@ -129,7 +129,6 @@ pub proof fn nothing_beats_the_choice<K: Key, R: Owned>(
     }
   }
 
-  unfold choose(gap, ties, rights, key, time)
   if rights.size > 0 {
     nothing_beats_the_choice(gap, ties, rights[..rights.size - 1], key, time)
   }
@@ -152,6 +151,7 @@ pub proof fn choice_ignores_order<K: Key, R: Owned>(
     else => false
   }
 
+  // Each list's choice is in the other list too, so neither choice beats the other.
   nothing_beats_the_choice(gap, ties, a, key, time)
   nothing_beats_the_choice(gap, ties, b, key, time)
 }

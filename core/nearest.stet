@@ -108,7 +108,6 @@ pub fn Nearest.settle(edit self) -> List<Outcome<K, L, R>> {
   outcomes = @state.deliver()
   proof @gives_only_final_outcomes()
   proof if (old self).is_on_time() {
-    prove @is_on_time()
     @settles_when_nothing_is_due()
     @gives_what_is_certain()
     @ends_with_complete_join()
@@ -122,8 +121,6 @@ fn Nearest.answer_lefts(edit self) {
   claim if (old self).is_on_time() { @is_on_time() }
 
   while @state.lefts.next_due(@state.right_promise) is some(id) {
-    invariant @state.has_same_input(old @state)
-    invariant if (old self).is_on_time() { @is_on_time() }
     decreases @state.lefts.held.size
 
     @answer_left(id)
@@ -138,8 +135,6 @@ fn Nearest.review_rights(edit self) {
   // A review leaves its item not due, so none needs a second one.
   count = @state.rights.held.size
   for done in 0..count {
-    invariant @state.has_same_input(old @state) and identical(@state.lefts, old @state.lefts)
-    invariant if (old self).is_on_time() { @is_on_time() }
     invariant @state.rights.due_count(@state.left_promise) <= count - done
 
     id = @state.rights.next_due(@state.left_promise) else return

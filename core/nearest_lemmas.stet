@@ -25,9 +25,7 @@ proof fn Nearest.gives_only_what_is_certain(self) {
 proof fn Nearest.gives_only_final_outcomes(self) {
   claim every outcome in @state.outbox.outcomes { @is_final(outcome) }
 
-  unfold @state.reports_what_was_added()
   @gives_only_what_is_certain()
-  prove every answer in @state.outbox.answers { @state.outbox.times(answer) > 0 }
   prove every at, outcome in @state.outbox.outcomes { @is_final(outcome) } by {
     @certain_is_final(@state.outbox.answers[at], outcome)
   }
@@ -44,12 +42,6 @@ proof fn Nearest.certain_is_final(self, answer: Answer, outcome: Outcome<K, L, R
         @has_rival(id, left)
       }
     }
-
-    prove every left, item in @state.lefts.seen {
-      not @lists().are_partners(left, id) and @choice(item.key, item.time.micros()) != id
-    }
-
-    prove @is_passed_over(id)
   }
 
   if answer is :unmatched_left(id) {
@@ -108,12 +100,6 @@ proof fn Nearest.takes_only_from_neighbors(
 
   claim every key: K {
     if key != item.key and was.lefts_are_on_time(key) { @lefts_are_on_time(key) }
-  }
-
-  prove every key: K {
-    every left: Int {
-      key == item.key or @choice(key, left) == was.choice(key, left)
-    }
   }
 
   prove every key: K {
@@ -244,11 +230,6 @@ proof fn Nearest.is_shielded(
 proof fn Nearest.ends_with_complete_join(self) {
   require @has_given_what_is_certain()
   claim @is_complete_if_ended()
-
-  unfold @state.reports_what_was_added()
-  prove every answer: Answer {
-    @state.outbox.answers.count_of(answer) == @state.outbox.times(answer)
-  }
 }
 
 // What one more right item does to the left items' choices.
@@ -268,8 +249,6 @@ proof fn Nearest.makes_way_for(self, item: Item<K, R>) {
                 @choice(key, left)
               }
     }
-  } by {
-    unfold choose(@state.gap, @ties, rights, key, left)
   }
 
   // Those that have been answered keep theirs.

@@ -241,16 +241,4 @@ pub proof fn State.has_new_pair(
   require 0 <= left < @lefts.seen.size and 0 <= right < @rights.seen.size
   require @times_paired(left, right) > 0 and was.times_paired(left, right) == 0
   claim has_pair(outcomes, @lefts.seen[left], @rights.seen[right])
-
-  unfold @reports_what_was_added()
-  prove @outbox.answers.has(:pair(left, right)) and not was.outbox.answers.has(:pair(left, right))
-  if @outbox.answers.find(:pair(left, right)) is some(at) {
-    prove at >= was.outbox.answers.size
-    prove stands_for(
-      outcomes[at - was.outbox.answers.size],
-      :pair(left, right),
-      @lefts.seen,
-      @rights.seen,
-    )
-  }
 }
