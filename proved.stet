@@ -1,6 +1,8 @@
 // This file is only here for its proofs. Generic code is proved for the types that it's called
-// with, so these functions make each call on a join with Text keys.
+// with, so these functions make each call on a join with Text keys, and on one with tuples.
 
+// These cover the whole package. If they were in gapjoin.stet, each user's release would have to
+// prove them again.
 must only panic explicitly
 must terminate
 
@@ -88,4 +90,24 @@ pub fn run_and_finish(gap: Gap, nearest: TieBreak<Int>?, calls: [Call]) -> Run {
   run.outcomes += join.finish()
   run.answers = proof_only(join.answers())
   run
+}
+
+pub type TupleSample = Join<(Int, Text), Text, Int>
+
+pub fn create_with_tuples(gap: Gap, is_nearest: Bool) -> TupleSample {
+  if is_nearest { Join.nearest(gap) } else { Join.all_pairs(gap) }
+}
+
+pub fn make_each_call(
+  edit join: TupleSample,
+  key: (Int, Text),
+  time: Moment,
+  left: Text,
+  right: Int,
+) {
+  _ = join.add_left(key, time, left)
+  _ = join.add_right(key, time, right)
+  _ = join.promise_left(time)
+  _ = join.promise_right(time)
+  _ = join.finish()
 }
