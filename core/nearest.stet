@@ -142,6 +142,7 @@ fn Nearest.review_rights(edit self) {
   }
 }
 
+// Reports a left item with its partner, or as unmatched, and releases it.
 fn Nearest.answer_left(edit self, id: Id) {
   proved require @state.lefts.held.has(id)
   proved require @state.lefts.held[id].deadline is some(time)
@@ -155,6 +156,8 @@ fn Nearest.answer_left(edit self, id: Id) {
   best = @best_partner(key, left.time)
   if best is some(partner) { @state.pair(id, partner) }
   @state.release_left(id)
+
+  // The type's claims hold again, since no choice has changed and one less left item is waiting.
   prove @state.has_same_input(old @state)
   prove every k: K {
     every t: Int { not @is_waiting(k, t) or (old self).is_waiting(k, t) }
@@ -164,6 +167,8 @@ fn Nearest.answer_left(edit self, id: Id) {
   prove @holds_no_twins()
   prove @has_no_early_deadline()
   prove @has_paired_its_choices()
+
+  // Only its partner and its own key's left items may no longer be on time.
   prove every other, entry in old @state.lefts.held {
     other == id
       or (@state.lefts.held.get(other) is some(now)
@@ -189,6 +194,7 @@ fn Nearest.answer_left(edit self, id: Id) {
   @update_earliest_left(key)
 }
 
+// Gives a right item a new deadline, or releases it if no left item could choose it.
 fn Nearest.review_right(edit self, id: Id) {
   proved require @state.rights.held.has(id)
   claim @state.has_same_input(old @state)

@@ -2,6 +2,7 @@
 
 part of nearest
 
+// An item is only released once its answer is certain.
 proof fn Nearest.gives_only_what_is_certain(self) {
   claim every answer: Answer { @state.outbox.times(answer) <= once_if(@is_certain(answer)) }
 
@@ -127,6 +128,7 @@ proof fn Nearest.settles_when_nothing_is_due(self) {
   }
 }
 
+// An item whose answer is certain has been released, and so has been reported.
 proof fn Nearest.gives_what_is_certain(self) {
   require @is_settled()
   claim @has_given_what_is_certain()
@@ -149,6 +151,7 @@ proof fn Nearest.gives_what_is_certain(self) {
   }
 }
 
+// A new left item has an exact deadline, and takes no other item's reason to be held.
 proof fn Nearest.stays_on_time_with_more_lefts(self, was: Nearest<K, L, R>) {
   spec id = was.state.lefts.seen.size
 

@@ -2,6 +2,37 @@
 
 part of nearest
 
+pub spec fn Nearest.lists(self) -> Lists<K, L, R> {
+  Lists { gap: @state.gap, nearest: @ties, lefts: @state.lefts.seen, rights: @state.rights.seen }
+}
+
+// The right item that a left item with this key and time would choose, of all that have arrived.
+spec fn Nearest.choice(self, key: K, left: Int) -> Int? {
+  choose(@state.gap, @ties, @state.rights.seen, key, left)
+}
+
+// Whether each answer that's certain has been given once, and no other has been given.
+pub spec fn Nearest.has_given_what_is_certain(self) -> Bool {
+  every answer: Answer { @state.outbox.times(answer) == once_if(@is_certain(answer)) }
+}
+
+pub spec fn Nearest.is_complete_if_ended(self) -> Bool {
+  not @state.has_ended() or @lists().is_joined_by(@state.outbox.outcomes, @state.outbox.answers)
+}
+
+// Whether the items that are held are exactly those that can still matter.
+pub spec fn Nearest.is_settled(self) -> Bool {
+  (every id, left in @state.lefts.seen { @state.lefts.held.has(id) == @left_has_chance(left) })
+    and every id, _ in @state.rights.seen {
+      @state.rights.held.has(id) == (@right_has_chance(id) or @is_chosen_by_held(id))
+    }
+}
+
+// Whether a left item that's held would choose this right item.
+spec fn Nearest.is_chosen_by_held(self, right: Int) -> Bool {
+  any _, entry in @state.lefts.held { @choice(entry.item.key, entry.item.time.micros()) == right }
+}
+
 // Whether the join of the lists so far has this answer, and no item can come that would change it.
 pub spec fn Nearest.is_certain(self, answer: Answer) -> Bool {
   @lists().has(answer) and match answer {
@@ -78,6 +109,7 @@ spec fn Nearest.is_passed_over(self, id: Int) -> Bool {
     }
 }
 
+// Whether another right item is at least as near to a left item at this time.
 spec fn Nearest.has_rival(self, id: Int, left: Int) -> Bool {
   require 0 <= id < @state.rights.seen.size
 
@@ -90,16 +122,9 @@ spec fn Nearest.has_rival(self, id: Int, left: Int) -> Bool {
   }
 }
 
-pub spec fn Nearest.lists(self) -> Lists<K, L, R> {
-  Lists { gap: @state.gap, nearest: @ties, lefts: @state.lefts.seen, rights: @state.rights.seen }
-}
+// The terms above say what callers can rely on. The rest say why it stays true from call to call.
 
-// The right item that a left item with this key and time would choose, of all that have arrived.
-spec fn Nearest.choice(self, key: K, left: Int) -> Int? {
-  choose(@state.gap, @ties, @state.rights.seen, key, left)
-}
-
-// The last time at which a new right item could change that choice.
+// The last time at which a new right item could change a left item's choice.
 spec fn Nearest.last_chance(self, key: K, left: Moment) -> Micros {
   last_chance(@state.gap, left, @choice(key, left.micros()).map(id => @state.rights.seen[id].time))
 }
@@ -150,27 +175,6 @@ spec fn Nearest.has_paired_its_choices(self) -> Bool {
         == once_if(@state.lefts.has_released(left) and @lists().are_partners(left, right))
     }
   }
-}
-
-// Whether each answer that's certain has been given once, and no other has been given.
-pub spec fn Nearest.has_given_what_is_certain(self) -> Bool {
-  every answer: Answer { @state.outbox.times(answer) == once_if(@is_certain(answer)) }
-}
-
-pub spec fn Nearest.is_complete_if_ended(self) -> Bool {
-  not @state.has_ended() or @lists().is_joined_by(@state.outbox.outcomes, @state.outbox.answers)
-}
-
-// Whether the items that are held are exactly those that can still matter.
-pub spec fn Nearest.is_settled(self) -> Bool {
-  (every id, left in @state.lefts.seen { @state.lefts.held.has(id) == @left_has_chance(left) })
-    and every id, _ in @state.rights.seen {
-      @state.rights.held.has(id) == (@right_has_chance(id) or @is_chosen_by_held(id))
-    }
-}
-
-spec fn Nearest.is_chosen_by_held(self, right: Int) -> Bool {
-  any _, entry in @state.lefts.held { @choice(entry.item.key, entry.item.time.micros()) == right }
 }
 
 // Whether everything will be looked at in time. The join's helpers break this and then restore it,

@@ -43,63 +43,6 @@ pub type Shelf<K: Key + Ordered + Copy + Owned, V: Owned> {
     @held.get(place.key.1) is some(entry) and entry.deadline == place.key.0
   }
 
-// Whether an item has this key and a time in the span.
-pub spec fn is_in<K: Key, V>(item: Item<K, V>, key: K, span: Span) -> Bool {
-  item.key == key and span.first <= item.time.micros() <= span.last
-}
-
-// Whether what's held is the same, except perhaps for the item with this id.
-pub spec fn Shelf.differs_only_at(self, was: Shelf<K, V>, id: Id) -> Bool {
-  every other: Id {
-    other == id or identical(@held.get(other), was.held.get(other))
-  }
-}
-
-// Whether the same items are held, with the same deadlines.
-pub spec fn Shelf.holds_same(self, was: Shelf<K, V>) -> Bool {
-  (every id, _ in was.held { @held.has(id) }) and every id, entry in @held {
-    was.held.get(id) is some(before)
-      and identical(entry.item, before.item)
-      and entry.deadline == before.deadline
-  }
-}
-
-pub spec fn Held.is_due(self, other: Promise) -> Bool {
-  @deadline is some(time) and not may_bring(other, time)
-}
-
-pub spec fn Shelf.due_count(self, other: Promise) -> Int {
-  @held.entry_list().count(entry => entry.value.is_due(other))
-}
-
-pub spec fn Shelf.has_nothing_due(self, other: Promise) -> Bool {
-  every _, entry in @held { entry.deadline is not some(time) or may_bring(other, time) }
-}
-
-// Whether an item with this id was added, and is no longer held.
-pub spec fn Shelf.has_released(self, id: Int) -> Bool { 0 <= id < @seen.size and not @held.has(id) }
-
-// Whether this is the earliest item that has the key and a time in the span, or there's no such
-// item.
-pub spec fn Shelf.is_first_in(self, key: K, span: Span, found: Id?) -> Bool {
-  (found is not some(id) or (@held.has(id) and is_in(@held[id].item, key, span)))
-    and every _, entry in @held {
-      if is_in(entry.item, key, span) {
-        found is some(id) and @held[id].item.time <= entry.item.time
-      }
-    }
-}
-
-// Whether this is the latest item that has the key and a time in the span, or there's no such item.
-pub spec fn Shelf.is_last_in(self, key: K, span: Span, found: Id?) -> Bool {
-  (found is not some(id) or (@held.has(id) and is_in(@held[id].item, key, span)))
-    and every _, entry in @held {
-      if is_in(entry.item, key, span) {
-        found is some(id) and @held[id].item.time >= entry.item.time
-      }
-    }
-}
-
 pub fn Shelf.new() -> Shelf<K, V> {
   claim result.held.is_empty() and result.seen.size == 0
 
@@ -221,4 +164,63 @@ fn Shelf.range(self, key: K, span: Span) -> sorted.Iter<(K, Int, Id), ()> {
   from self
 
   @by_key.iter().at_least((key, span.first, 0)).less_than((key, span.last + 1, 0))
+}
+
+// The rest of this file defines terms for the claims.
+
+// Whether an item has this key and a time in the span.
+pub spec fn is_in<K: Key, V>(item: Item<K, V>, key: K, span: Span) -> Bool {
+  item.key == key and span.first <= item.time.micros() <= span.last
+}
+
+// Whether what's held is the same, except perhaps for the item with this id.
+pub spec fn Shelf.differs_only_at(self, was: Shelf<K, V>, id: Id) -> Bool {
+  every other: Id {
+    other == id or identical(@held.get(other), was.held.get(other))
+  }
+}
+
+// Whether the same items are held, with the same deadlines.
+pub spec fn Shelf.holds_same(self, was: Shelf<K, V>) -> Bool {
+  (every id, _ in was.held { @held.has(id) }) and every id, entry in @held {
+    was.held.get(id) is some(before)
+      and identical(entry.item, before.item)
+      and entry.deadline == before.deadline
+  }
+}
+
+pub spec fn Held.is_due(self, other: Promise) -> Bool {
+  @deadline is some(time) and not may_bring(other, time)
+}
+
+pub spec fn Shelf.due_count(self, other: Promise) -> Int {
+  @held.entry_list().count(entry => entry.value.is_due(other))
+}
+
+pub spec fn Shelf.has_nothing_due(self, other: Promise) -> Bool {
+  every _, entry in @held { entry.deadline is not some(time) or may_bring(other, time) }
+}
+
+// Whether an item with this id was added, and is no longer held.
+pub spec fn Shelf.has_released(self, id: Int) -> Bool { 0 <= id < @seen.size and not @held.has(id) }
+
+// Whether this is the earliest item that has the key and a time in the span, or there's no such
+// item.
+pub spec fn Shelf.is_first_in(self, key: K, span: Span, found: Id?) -> Bool {
+  (found is not some(id) or (@held.has(id) and is_in(@held[id].item, key, span)))
+    and every _, entry in @held {
+      if is_in(entry.item, key, span) {
+        found is some(id) and @held[id].item.time <= entry.item.time
+      }
+    }
+}
+
+// Whether this is the latest item that has the key and a time in the span, or there's no such item.
+pub spec fn Shelf.is_last_in(self, key: K, span: Span, found: Id?) -> Bool {
+  (found is not some(id) or (@held.has(id) and is_in(@held[id].item, key, span)))
+    and every _, entry in @held {
+      if is_in(entry.item, key, span) {
+        found is some(id) and @held[id].item.time >= entry.item.time
+      }
+    }
 }
