@@ -61,21 +61,29 @@ A gap limits the right item's time minus the left one's, and includes both limit
 The work for each item or answer is a few searches of sorted indexes. A million items on each side took from 1 to 8 seconds on one core, in the loads of test/load.stet.
 
 ## What's proved
-These hold for any sequence of calls that return. They're about every item that was ever added, including those that have been discarded.
-- Two items are paired only if they have the same key and are within the gap.
-- A left item is reported unmatched only if no partner has arrived and none still can.
-- An item is refused exactly when it breaks its stream's promise, and a refusal changes nothing.
-- In an all-pairs join, a new item is paired at once with every earlier partner. A right item is reported unmatched only if no partner has arrived and none still can. An item is held exactly as long as another partner could come.
-- In a nearest join, a left item's partner is as near as any right item that has arrived, and beats any that still could, with a tie going to the earlier. No right item is discarded while a left item that's waiting, or could still come, would get a farther partner or none without it.
+These hold for any sequence of calls, in both kinds of join. They're about every item that was ever added, including those that have been discarded, and an item that's added twice counts as two.
+- **Once both streams have ended, the answers that the calls have returned are exactly those of a join of the complete lists,** each of them once. core/complete_join.stet defines that join, and `run_and_finish` in proved.stet states this in terms of only what a caller passes in and gets back.
+- Every item in an answer was added, and is unchanged. An item that's no longer held has been in a pair, or has been reported unmatched once, and never both.
+- Two items are paired only if they have the same key and are within the gap. The three named kinds of gap have the limits that they say.
+- No answer comes too soon. A nearest partner is as near as any right item that has arrived, and beats any that still could, with a tie going to the earlier. An item is reported unmatched only if no partner has arrived and none still can, or for a right item in a nearest join, if each left item that it could serve has another that's at least as near.
+- Each answer comes from the call that makes it certain, and an item is held exactly as long as it can matter. For this, a stream may still bring any time that its promise allows, and any value, so a nearest partner waits while another item could tie with it.
+- An item is refused exactly when it breaks its stream's promise, and a refusal changes nothing. Promising and ending never change which items count as added.
+- If your comparison is an order, no right item with the same time as a nearest partner has a better value. If it also prefers one of any two different values, a left item gets the same partner in whatever order the right items arrived. `nearest` uses `<`, which is proved to do both for Ints.
+- Every loop ends, and no lookup or calculation in the package fails, until a stream has brought 2^56 items.
 
-The proofs are checked for the types in proved.stet, the demo and the load test, all of which have Text keys. They rely on the standard library's claims about its maps.
+### Where the proofs stop
+- They're checked for the types in proved.stet, the demo and the load test, whose keys are Texts and one tuple. For the types in proved.stet, they cover any comparison that returns.
+- The claim on `finish` is about the lists in the order that their items arrived. That order can only affect a tie, as the point on comparisons says. Two runs in different orders are only compared as a whole by tests.
+- They rely on the claims of the standard library and of `sorted`. They don't cover a panic in those or in your comparison, or running out of memory.
 
 ## What's only tested
-- Every answer that's owed does come out, exactly once and as soon as it's certain. So the final results equal a join of the complete lists, in any order of arrival.
-- In a nearest join, ties between values are broken as described, the right items that are reported unmatched are those that nobody chose, and no item is held for longer than it can matter.
-- The three named kinds of gap have the limits that they say, and every call returns.
+- Keys that are Ints or records.
+- What a `Late` holds and says, and the numbers that `held_left` and `held_right` return.
+- Speed and memory, by test/load.stet, which checks how many items are held and only prints its times.
 
-The tests compare the answers and the numbers of held items, after every call, with a slow model that tries each item that could still arrive.
+The tests also compare the answers and the numbers of held items, after every call, with a slow model that shares nothing with the code or the claims. It tries each item that could still arrive, and covers `all_pairs`, `nearest` and `nearest_by`.
 
 ## What's checked at run time
-A gap whose least is above its most, or a named gap with a negative limit, panics when it's made. The join also checks its own lookups, which only a bug in the package could make fail.
+A gap whose least is above its most, or a named gap with a negative limit, panics when it's made.
+
+`stet add` says that the package has 1 call of `panic` and 5 unproved guards. The panic is in `sorted`. One guard is the count of 2^56 items. The other four are lookups of held items, which are proved here for the types above and still checked in your program, so that your release doesn't have to repeat the proofs.
