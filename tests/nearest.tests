@@ -59,3 +59,17 @@ test "the caller's comparison breaks a tie, and after that the first to arrive w
   _ = join.add_left(1, at(10), ())
   expect join.finish() is [:pair(_, right)] and right.value.celsius == 21.5
 }
+
+// The value that a left item gets, when these arrive in this order and all have the same time.
+fn winner(values: [F64]) -> F64 {
+  var join = Join<Int, (), F64>.nearest(Gap.within(5s))
+  for value in values { _ = join.add_right(1, at(10), value) }
+  _ = join.add_left(1, at(10), ())
+  [:pair(_, right)] = join.finish() else panic("the left item has a partner")
+  right.value
+}
+
+test "the order of arrival doesn't decide a tie between floats" {
+  (a, b) = each((21.5, F64.nan()), (-0.0, 0.0))
+  expect winner([a, b]).bits() == winner([b, a]).bits()
+}
