@@ -7,7 +7,7 @@
 pub module
 
 import ./core/all_pairs { AllPairs }
-import ./core/complete_join { Lists, fits }
+import ./core/complete_join { Lists, decides_every_tie, fits, is_order }
 import ./core/gap
 import ./core/items { Answer, has_pair }
 import ./core/nearest { Nearest }
@@ -92,6 +92,9 @@ pub fn Join.nearest<K: Key + Ordered + Copy + Owned, L: Copy + Owned, R: Ordered
   claim result.kind is :nearest(join) and every a: R {
     every b: R { join.ties.precedes(a, b) == (a < b) }
   }
+
+  // No tie is left to the order of arrival.
+  claim result.kind is :nearest(join) and is_order(join.ties) and decides_every_tie(join.ties)
 
   Join.nearest_by(gap, is_less)
 }

@@ -15,12 +15,9 @@ import ./gapjoin { Gap, Item, Join, Outcome }
 
 pub type Sample = Join<Text, Text, Int>
 
-// `Join.nearest` meets the conditions under which the order of arrival can't decide a tie.
-pub fn nearest_by_value(gap: Gap) -> Sample {
-  claim result.lists().nearest is some(ties) and is_order(ties) and decides_every_tie(ties)
+pub fn nearest_by_value(gap: Gap) -> Sample { Join.nearest(gap) }
 
-  Join.nearest(gap)
-}
+pub fn nearest_by_float(gap: Gap) -> Join<Text, Text, F64> { Join.nearest(gap) }
 
 pub proof fn partners_ignore_order(
   gap: Gap,
