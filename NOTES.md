@@ -18,5 +18,4 @@
 - The order of the answers within one call's list isn't promised, though the same calls always give the same order.
 - Once a stream has ended, it can't be reopened. Its items are refused as late, and its promises do nothing.
 - A nearest partner waits while another right item could arrive at the same time as it, since that one's value might win the tie.
-- `nearest` compares tied values with `<`, which doesn't order a NaN. Then the first to arrive wins, as when `nearest_by` prefers neither.
 - Times count microseconds, as a Moment does. A gap may reach past the last Moment, and an item that waits for a partner there is released when the other stream ends.

@@ -44,7 +44,7 @@ A `Join<K, L, R>` has keys of type K, left values of type L and right values of 
 | Call | What it does |
 |-|-|
 | `Join.all_pairs(gap)` | Pairs each left item with every right item that has its key and is within the gap. |
-| `Join.nearest(gap)` | Pairs each left item with only the nearest of those. A tie goes to the earlier one, and then to the lesser value, so R has to be Ordered. |
+| `Join.nearest(gap)` | Pairs each left item with only the nearest of those. A tie goes to the earlier one, and then to the lesser value, so R has to be Ordered and hold no floats. |
 | `Join.nearest_by(gap, precedes)` | The same for any R. Your function compares two values whose times tie. If it prefers neither, the first to arrive wins, so compare something unique. |
 | `add_left(key, time, value)`, `add_right(…)` | Adds an item. It fails with `Late`, and changes nothing, if the item breaks its stream's promise. |
 | `promise_left(time)`, `promise_right(time)` | Promises that the stream will bring nothing older than this, for any key. An item at exactly this time may still come. A weaker promise than before does nothing. |
@@ -53,6 +53,8 @@ A `Join<K, L, R>` has keys of type K, left values of type L and right values of 
 | `left_promise()`, `right_promise()` | Returns a stream's strongest promise so far. |
 
 Each call that adds, promises or ends returns a list of final answers, and each item in them has its `key`, `time` and `value`. In a nearest join, several left items may choose the same right item, and a right item that none chooses is unmatched.
+
+`<` can't order a NaN, or 0.0 and -0.0, so `nearest` with a float in R doesn't compile: Stet says that it "needs a key", which here means the right value. Give `nearest_by` a function that compares an id, or `a.price.ordered_bits() < b.price.ordered_bits()`, which puts a NaN last.
 
 A gap limits the right item's time minus the left one's, and includes both limits. Write `Gap.within(5s)`, `Gap.right_after(5s)`, `Gap.right_before(5s)` or `Gap { least: -1s, most: 10m }`.
 

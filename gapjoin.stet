@@ -85,7 +85,10 @@ pub fn Join.all_pairs(gap: Gap) -> Join<K, L, R> {
 // Returns a join that pairs each left item with only the nearest right item that has its key and is
 // within the gap. A tie goes to the earlier one, and then to the one with the lesser value. Several
 // left items may choose the same right item, and one that none chooses is unmatched.
-pub fn Join.nearest<K: Key + Ordered + Copy + Owned, L: Copy + Owned, R: Ordered + Copy + Owned>(
+//
+// R has to be a Key, which only rules out values that hold a float. `<` can't order a NaN, or 0.0
+// and -0.0, so the order of arrival would decide their ties. Use `nearest_by` for those.
+pub fn Join.nearest<K: Key + Ordered + Copy + Owned, L: Copy + Owned, R: Key + Ordered + Copy + Owned>(
   gap: Gap,
 ) -> Join<K, L, R> {
   claim result.state().is_new(gap)
@@ -101,7 +104,8 @@ pub fn Join.nearest<K: Key + Ordered + Copy + Owned, L: Copy + Owned, R: Ordered
 
 // Like `nearest`, but `precedes(a, b)` says whether a wins over b when they have the same time. It
 // has to be an order, as `<` is. Where it prefers neither, the first to arrive wins, so compare
-// something unique, such as an id, if the results mustn't depend on the order of arrival.
+// something unique, such as an id, if the results mustn't depend on the order of arrival. Compare
+// floats by their `ordered_bits()`, which puts a NaN last.
 pub fn Join.nearest_by(gap: Gap, take precedes: fn(R, R) -> Bool) -> Join<K, L, R> {
   claim result.state().is_new(gap)
   claim result.kind is :nearest(join) and identical(join.ties.precedes, old precedes)

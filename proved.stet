@@ -17,8 +17,6 @@ pub type Sample = Join<Text, Text, Int>
 
 pub fn nearest_by_value(gap: Gap) -> Sample { Join.nearest(gap) }
 
-pub fn nearest_by_float(gap: Gap) -> Join<Text, Text, F64> { Join.nearest(gap) }
-
 pub proof fn partners_ignore_order(
   gap: Gap,
   ties: TieBreak<Int>,

@@ -60,16 +60,19 @@ test "the caller's comparison breaks a tie, and after that the first to arrive w
   expect join.finish() is [:pair(_, right)] and right.value.celsius == 21.5
 }
 
+fn is_lower(a: F64, b: F64) -> Bool { a.ordered_bits() < b.ordered_bits() }
+
 // The value that a left item gets, when these arrive in this order and all have the same time.
 fn winner(values: [F64]) -> F64 {
-  var join = Join<Int, (), F64>.nearest(Gap.within(5s))
+  var join = Join<Int, (), F64>.nearest_by(Gap.within(5s), is_lower)
   for value in values { _ = join.add_right(1, at(10), value) }
   _ = join.add_left(1, at(10), ())
   [:pair(_, right)] = join.finish() else panic("the left item has a partner")
   right.value
 }
 
+// `nearest` doesn't take floats, as test/floats.sh checks. This is the README's way to join them.
 test "the order of arrival doesn't decide a tie between floats" {
-  (a, b) = each((21.5, F64.nan()), (-0.0, 0.0))
-  expect winner([a, b]).bits() == winner([b, a]).bits()
+  (a, b) = each((21.5, F64.nan()), (21.5, -F64.nan()), (-0.0, 0.0))
+  expect winner([a, b]).bits() == a.bits() and winner([b, a]).bits() == a.bits()
 }
