@@ -106,6 +106,8 @@ type Offset = Int where -8 <= it <= 8
 type Step = add(Side, SmallKey, SmallTime) | promise(Side, SmallTime) | end(Side)
 
 test "any calls agree with the model" (kind: Kind, a: Offset, b: Offset, steps: List<Step>) {
+  // `stet test --for` draws hundreds of steps, and the model starts again after each of them.
+  set_time_limit(5m)
   var trial = Trial<Int>.new(kind, min(a, b), max(a, b), [0, 1])
   for value, step in steps {
     match step {
