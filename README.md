@@ -70,16 +70,16 @@ These hold for any sequence of calls, in both kinds of join. They're about every
 - No answer comes too soon. A nearest partner is as near as any right item that has arrived, and beats any that still could, with a tie going to the earlier. An item is reported unmatched only if no partner has arrived and none still can, or for a right item in a nearest join, if each left item that it could serve has another that's at least as near.
 - Each answer comes from the call that makes it certain, and an item is held exactly as long as it can matter. For this, a stream may still bring any time that its promise allows, and any value, so a nearest partner waits while another item could tie with it.
 - An item is refused exactly when it breaks its stream's promise, and a refusal changes nothing. Promising and ending never change which items count as added.
-- If your comparison is an order, no right item with the same time as a nearest partner has a better value. If it also prefers one of any two different values, a left item gets the same partner in whatever order the right items arrived. `nearest` uses `<`, which is proved to do both for Ints.
+- If your comparison is an order, no right item with the same time as a nearest partner has a better value. If it also prefers one of any two different values, a left item gets the same partner in whatever order the right items arrived. `nearest` uses `<`, which is proved to do both for Ints, Texts and a record of the two.
 - Every loop ends, and no lookup or calculation in the package fails, until a stream has brought 2^56 items.
 
 ### Where the proofs stop
-- They're checked for the types in proved.stet, the demo and the load test, whose keys are Texts and one tuple. For the types in proved.stet, they cover any comparison that returns.
+- They're checked for the types in proved.stet, the demo and the load test, whose keys are Ints, Texts, one tuple and one record. For the types in proved.stet, they cover any comparison that returns. `run_and_finish`, and what's said above to follow from your comparison being an order, are only checked for Text keys and Int right values.
 - The claim on `finish` is about the lists in the order that their items arrived. That order can only affect a tie, as the point on comparisons says. Two runs in different orders are only compared as a whole by tests.
 - They rely on the claims of the standard library and of `sorted`. They don't cover a panic in those or in your comparison, or running out of memory.
 
 ## What's only tested
-- Keys that are Ints or records.
+- That `nearest` refuses floats, and that `ordered_bits()` decides their ties.
 - What a `Late` holds and says, and the numbers that `held_left` and `held_right` return.
 - Speed and memory, by test/load.stet, which checks how many items are held and only prints its times.
 

@@ -1,5 +1,5 @@
 // This file is only here for its proofs. Generic code is proved for the types that it's called
-// with, so these functions make each call on a join with Text keys, and on one with tuples.
+// with, so these functions make each call on a join with each kind of key.
 
 // These cover the whole package. If they were in gapjoin.stet, each user's release would have to
 // prove them again.
@@ -87,22 +87,42 @@ pub fn run_and_finish(gap: Gap, nearest: TieBreak<Int>?, calls: [Call]) -> Run {
   run
 }
 
-pub type TupleSample = Join<(Int, Text), Text, Int>
+pub data Account { bank: Text, number: Int }
 
-pub fn create_with_tuples(gap: Gap, is_nearest: Bool) -> TupleSample {
-  if is_nearest { Join.nearest(gap) } else { Join.all_pairs(gap) }
+Account is Ordered
+
+pub fn with_int_keys(gap: Gap, is_nearest: Bool, left: Item<Int, Int>, right: Item<Int, Text>) {
+  make_each_call(gap, is_nearest, left, right)
 }
 
-pub fn make_each_call(
-  edit join: TupleSample,
-  key: (Int, Text),
-  time: Moment,
-  left: Text,
-  right: Int,
+pub fn with_tuple_keys(
+  gap: Gap,
+  is_nearest: Bool,
+  left: Item<(Int, Text), Text>,
+  right: Item<(Int, Text), Int>,
 ) {
-  _ = join.add_left(key, time, left)
-  _ = join.add_right(key, time, right)
-  _ = join.promise_left(time)
-  _ = join.promise_right(time)
+  make_each_call(gap, is_nearest, left, right)
+}
+
+pub fn with_record_keys(
+  gap: Gap,
+  is_nearest: Bool,
+  left: Item<Account, Text>,
+  right: Item<Account, Account>,
+) {
+  make_each_call(gap, is_nearest, left, right)
+}
+
+fn make_each_call<K: Key + Ordered + Copy + Owned, L: Copy + Owned, R: Key + Ordered + Copy + Owned>(
+  gap: Gap,
+  is_nearest: Bool,
+  left: Item<K, L>,
+  right: Item<K, R>,
+) {
+  var join: Join<K, L, R> = if is_nearest { Join.nearest(gap) } else { Join.all_pairs(gap) }
+  _ = join.add_left(left.key, left.time, left.value)
+  _ = join.add_right(right.key, right.time, right.value)
+  _ = join.promise_left(left.time)
+  _ = join.promise_right(right.time)
   _ = join.finish()
 }

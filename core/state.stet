@@ -45,6 +45,11 @@ pub fn State.add_right(edit self, take item: Item<K, R>, deadline: Micros?) -> I
   claim result == old @rights.seen.size and @rights.differs_only_at(old @rights, result)
   claim @rights.held.get(result) is some(entry) and entry.deadline == deadline
 
+  // No answer is about an item that hasn't been added yet.
+  prove every left: Int { @times_paired(left, @rights.seen.size) == 0 } by {
+    unfold @reports_what_was_added()
+  }
+
   @rights.add(Held { item, deadline })
 }
 
