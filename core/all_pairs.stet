@@ -105,6 +105,7 @@ pub fn AllPairs.add_right(edit self, take item: Item<K, R>) {
     @state.pair(partner, id)
   }
 
+  // The search found exactly the new item's partners.
   prove every left: Int {
     @lists().are_partners(left, id) == any partner in partners { partner == left }
   }
@@ -113,6 +114,7 @@ pub fn AllPairs.add_right(edit self, take item: Item<K, R>) {
     @state.times_paired(left, id) == once_if(@lists().are_partners(left, id))
   }
 
+  // The other right items have the same partners as before.
   prove every left: Int {
     every right: Int {
       right == id
@@ -235,6 +237,7 @@ proof fn AllPairs.gives_what_is_certain(self) {
   require @is_settled()
   claim @has_given_what_is_certain()
 
+  // On each side, an item that has left without a pair has been reported unmatched.
   unfold @state.accounts_for_lefts()
   unfold @state.accounts_for_rights()
 }
