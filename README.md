@@ -68,7 +68,7 @@ These hold for any sequence of calls, in both kinds of join. They're about every
 - Every item in an answer was added, and is unchanged. An item that's no longer held has been in a pair, or has been reported unmatched once, and never both.
 - Two items are paired only if they have the same key and are within the gap. The three named kinds of gap have the limits that they say.
 - No answer comes too soon. A nearest partner is as near as any right item that has arrived, and beats any that still could, with a tie going to the earlier. An item is reported unmatched only if no partner has arrived and none still can, or for a right item in a nearest join, if each left item that it could serve has another that's at least as near.
-- Each answer comes from the call that makes it certain, and an item is held exactly as long as it can matter. For this, a stream may still bring any time that its promise allows, and any value, so a nearest partner waits while another item could tie with it.
+- Each answer comes from the call that makes it certain, and an item is held exactly as long as it can matter. For this, a stream may still bring any time that its promise allows, even one outside the range of a Moment, and any value, so a nearest partner waits while another item could tie with it.
 - An item is refused exactly when it breaks its stream's promise, and a refusal changes nothing. Promising and ending never change which items count as added.
 - If your comparison is an order, no right item with the same time as a nearest partner has a better value. If it also prefers one of any two different values, a left item gets the same partner in whatever order the right items arrived. `nearest` uses `<`, which is proved to do both for Ints, Texts and a record of the two.
 - Every loop ends, and no lookup or calculation in the package fails, until a stream has brought 2^56 items.
