@@ -2,7 +2,7 @@
 
 import ./gap { Gap, Micros, Span, allows, left_times, right_times }
 
-// Decides between two right items with the same key and time.
+// Decides between two items of one stream that have the same key and time.
 pub data TieBreak<R: Owned> { precedes: fn(R, R) -> Bool }
 
 // Whether a left item would rather have a partner at `a` than one at `b`. Of two that are equally
