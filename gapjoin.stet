@@ -11,6 +11,7 @@ import ./core/complete_join { Lists, decides_every_tie, fits, is_order }
 import ./core/gap
 import ./core/items { Answer, has_pair }
 import ./core/nearest { Nearest }
+import ./core/one_to_one { OneToOne }
 import ./core/promise { has_passed, may_bring }
 import ./core/state { State }
 
@@ -44,6 +45,7 @@ Late is Shown {
 type Kind<K: Key + Ordered + Copy + Owned, L: Copy + Owned, R: Copy + Owned> =
   | all_pairs(AllPairs<K, L, R>)
   | nearest(Nearest<K, L, R>)
+  | one_to_one(OneToOne<K, L, R>)
 
 // A join of a left stream of L with a right stream of R, by keys of type K.
 pub type Join<K: Key + Ordered + Copy + Owned, L: Copy + Owned, R: Copy + Owned> {
@@ -61,12 +63,14 @@ pub type Join<K: Key + Ordered + Copy + Owned, L: Copy + Owned, R: Copy + Owned>
   claim match @kind {
     :all_pairs(join) => join.has_given_what_is_certain() and join.is_settled()
     :nearest(join) => join.has_given_what_is_certain() and join.is_settled() and join.is_on_time()
+    :one_to_one(_) => true
   }
 
   // So once both streams have ended, the results are those of a join of the complete lists.
   claim match @kind {
     :all_pairs(join) => join.is_complete_if_ended()
     :nearest(join) => join.is_complete_if_ended()
+    :one_to_one(_) => true
   }
 
   claim every pub method {
@@ -113,6 +117,28 @@ pub fn Join.nearest_by(gap: Gap, take precedes: fn(R, R) -> Bool) -> Join<K, L, 
   Join { kind: :nearest(Nearest.new(gap, precedes)) }
 }
 
+// Returns a join that gives each item at most one partner. The left items go in order of time, and
+// each takes the earliest right item that has its key, is within the gap and hasn't been taken. On
+// either side, the lesser value goes first in a tie. A pair waits for both streams' promises.
+//
+// As with `nearest`, the values can't hold a float. Use `one_to_one_by` for those.
+pub fn Join.one_to_one<K: Key + Ordered + Copy + Owned, L: Key + Ordered + Copy + Owned, R: Key + Ordered + Copy + Owned>(
+  gap: Gap,
+) -> Join<K, L, R> {
+  Join.one_to_one_by(gap, is_less, is_less)
+}
+
+// Like `one_to_one`, but each side has a function that says whether a goes before b when they have
+// the same time. Each has to be an order that a sort could use, as `<` is. Where it prefers
+// neither, the first to arrive goes first, as in `nearest_by`.
+pub fn Join.one_to_one_by(
+  gap: Gap,
+  take left_precedes: fn(L, L) -> Bool,
+  take right_precedes: fn(R, R) -> Bool,
+) -> Join<K, L, R> {
+  Join { kind: :one_to_one(OneToOne.new(gap, left_precedes, right_precedes)) }
+}
+
 // Adds an item of the left stream, and returns the answers that this makes certain.
 pub fn Join.add_left(edit self, take key: K, time: Moment, take value: L) -> List<Outcome<K, L, R>>
     fails Late {
@@ -143,6 +169,10 @@ pub fn Join.add_left(edit self, take key: K, time: Moment, take value: L) -> Lis
       outcomes
     }
     :nearest(join) => {
+      join.add_left(item)
+      join.settle()
+    }
+    :one_to_one(join) => {
       join.add_left(item)
       join.settle()
     }
@@ -179,6 +209,10 @@ pub fn Join.add_right(edit self, take key: K, time: Moment, take value: R) -> Li
       outcomes
     }
     :nearest(join) => {
+      join.add_right(item)
+      join.settle()
+    }
+    :one_to_one(join) => {
       join.add_right(item)
       join.settle()
     }
@@ -267,6 +301,10 @@ fn Join.promise(edit self, left: Promise, right: Promise) -> List<Outcome<K, L, 
       join.promise(left, right)
       join.settle()
     }
+    :one_to_one(join) => {
+      join.promise(left, right)
+      join.settle()
+    }
   }
 }
 
@@ -274,6 +312,7 @@ fn Join.state(self) -> read State<K, L, R> {
   match @kind {
     :all_pairs(join) => join.state
     :nearest(join) => join.state
+    :one_to_one(join) => join.state
   }
 }
 
@@ -282,6 +321,12 @@ internal spec fn Join.lists(self) -> Lists<K, L, R> {
   match @kind {
     :all_pairs(join) => join.lists()
     :nearest(join) => join.lists()
+    :one_to_one(join) => Lists {
+      gap: join.state.gap,
+      nearest: none,
+      lefts: join.state.lefts.seen,
+      rights: join.state.rights.seen,
+    }
   }
 }
 
@@ -302,6 +347,7 @@ spec fn Join.are_final(self, outcomes: [Outcome<K, L, R>]) -> Bool {
     match @kind {
       :all_pairs(join) => join.is_final(outcome)
       :nearest(join) => join.is_final(outcome)
+      :one_to_one(_) => true
     }
   }
 }

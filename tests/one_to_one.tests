@@ -1,0 +1,133 @@
+import gapjoin { Gap, Join, Late, Outcome }
+
+// Times are minutes, and answers name items by their values.
+type Numbers = Join<Text, Int, Int>
+
+fn at(minutes: Int) -> Moment { Moment.epoch() + minutes * 1m }
+
+// Writes a pair as "1+10", and unmatched items as "1+" and "+10", in a fixed order.
+fn brief(outcomes: [Outcome<Text, Int, Int>]) -> Text {
+  outcomes
+    .map(outcome => match outcome {
+      :pair(left, right) => "{left.value}+{right.value}"
+      :unmatched_left(left) => "{left.value}+"
+      :unmatched_right(right) => "+{right.value}"
+    })
+    .sorted()
+    .join(" ")
+}
+
+// Adds items, each a time and a value, none of which may give an answer.
+fn add_lefts(edit join: Numbers, items: [(Int, Int)]) {
+  for (time, value) in items { expect join.add_left("k", at(time), value).is_empty() }
+}
+
+fn add_rights(edit join: Numbers, items: [(Int, Int)]) {
+  for (time, value) in items { expect join.add_right("k", at(time), value).is_empty() }
+}
+
+fn held(join: Numbers) -> (Int, Int) { (join.held_left(), join.held_right()) }
+
+fn is_greater(a: Int, b: Int) -> Bool { a > b }
+
+test "two items don't share a partner as in a nearest join, in any order of arrival" {
+  var items = [(true, 0, 1), (true, 2, 2), (false, 3, 10), (false, 5, 20)]
+  for i in 0..3 { items.swap(i, each(i..4)) }
+  gap = Gap.right_after(10m)
+  var join = Numbers.one_to_one(gap), nearest = Numbers.nearest(gap)
+  for (is_left, time, value) in items {
+    if is_left {
+      add_lefts(edit join, [(time, value)])
+      add_lefts(edit nearest, [(time, value)])
+    } else {
+      add_rights(edit join, [(time, value)])
+      add_rights(edit nearest, [(time, value)])
+    }
+  }
+
+  expect brief(join.finish()) == "1+10 2+20"
+  expect brief(nearest.finish()) == "+20 1+10 2+10"
+}
+
+test "a pair waits while an older left item could take its right item" {
+  var join = Numbers.one_to_one(Gap.right_after(10m))
+  add_lefts(edit join, [(5, 2)])
+  add_rights(edit join, [(6, 10)])
+  expect brief(join.promise_right(at(7))) == ""
+  add_lefts(edit join, [(3, 1)])
+  expect brief(join.promise_left(at(3))) == ""
+  expect brief(join.promise_left(at(4))) == "1+10" and held(join) == (1, 0)
+  expect brief(join.promise_right(at(15))) == ""
+  expect brief(join.promise_right(at(16))) == "2+" and held(join) == (0, 0)
+}
+
+test "an unmatched item only waits for those that could have been its partner" {
+  var join = Numbers.one_to_one(Gap.right_after(10m))
+  add_lefts(edit join, [(0, 1), (1, 2), (20, 3)])
+  add_rights(edit join, [(4, 10)])
+  expect brief(join.promise_right(at(31))) == "3+" and held(join) == (2, 1)
+  expect brief(join.promise_left(at(1))) == "1+10 2+"
+}
+
+test "a left item takes the first right item, even if a later one is nearer" {
+  var join = Numbers.one_to_one(Gap.within(5m))
+  add_rights(edit join, [(5, 10), (10, 20), (15, 30), (21, 40)])
+  add_lefts(edit join, [(10, 1), (15, 3)])
+  expect join.add_left("other", at(10), 2).is_empty()
+  expect brief(join.finish()) == "+30 +40 1+10 2+ 3+20"
+}
+
+test "a tie goes to the lesser value, or by the caller's comparisons" {
+  gap = Gap.right_after(10m)
+  is_by_greatest = each(false, true)
+  var join = if is_by_greatest {
+    Numbers.one_to_one_by(gap, is_greater, is_greater)
+  } else {
+    Numbers.one_to_one(gap)
+  }
+
+  add_lefts(edit join, [(0, 7), (0, 3), (0, 3)])
+  add_rights(edit join, [(10, 9), (10, 8)])
+  expect brief(join.finish()) == if is_by_greatest { "3+ 3+8 7+9" } else { "3+8 3+9 7+" }
+}
+
+test "a late item is refused, and takes nobody's partner" {
+  var join = Numbers.one_to_one(Gap.right_after(10m))
+  add_lefts(edit join, [(0, 1)])
+  add_rights(edit join, [(2, 10), (4, 20)])
+  expect brief(join.promise_left(at(4))) == ""
+  expect brief(join.promise_right(at(3))) == "1+10"
+  expect join.add_left("k", at(3), 2) fails Late { time: at(3), promise: :nothing_before(at(4)) }
+  expect held(join) == (0, 1)
+  add_lefts(edit join, [(4, 3)])
+  expect brief(join.end_left()) == ""
+  expect brief(join.promise_right(at(5))) == "3+20"
+}
+
+test "a right item can be unmatched before its own stream's promise has passed it" {
+  var join = Numbers.one_to_one(Gap.right_after(10m))
+  add_lefts(edit join, [(0, 1)])
+  add_rights(edit join, [(2, 10), (4, 20)])
+  expect brief(join.end_left()) == ""
+  expect brief(join.promise_right(at(3))) == "+20 1+10" and held(join) == (0, 0)
+}
+
+fn is_lower(a: F64, b: F64) -> Bool { a.ordered_bits() < b.ordered_bits() }
+
+test "the order of arrival doesn't decide a tie between floats" {
+  (first, second) = each((21.5, F64.nan()), (-0.0, 0.0))
+  var join = Join<Int, F64, F64>.one_to_one_by(Gap.within(0s), is_lower, is_lower)
+  for value in each([first, second], [second, first]) {
+    _ = join.add_left(1, at(0), value)
+    _ = join.add_right(2, at(0), value)
+  }
+
+  _ = join.add_right(1, at(0), 1.0)
+  _ = join.add_left(2, at(0), 1.0)
+  winners = join.finish().filter_map(outcome => match outcome {
+    :pair(left, right) => some((if left.key == 1 { left.value } else { right.value }).bits())
+    else => none
+  })
+
+  expect winners == [first.bits(), first.bits()]
+}
