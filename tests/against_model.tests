@@ -15,17 +15,26 @@ type Trial<K: Key + Ordered + Copy + Owned> {
 
 fn at(micros: Int) -> Moment { Moment.epoch() + micros * 1us }
 
-fn by_remainder(a: Int, b: Int) -> Bool { a % 3 < b % 3 }
+fn by_remainder(a: Int, b: Int, divisor: Int) -> Bool { a % divisor < b % divisor }
 
-fn by_remainder_then_greatest(a: Int, b: Int) -> Bool { (a % 3, b) < (b % 3, a) }
+fn by_remainder_then_greatest(a: Int, b: Int, divisor: Int) -> Bool {
+  (a % divisor, b) < (b % divisor, a)
+}
 
 fn Trial.new(kind: Kind, least: Int, most: Int, take keys: List<K>) -> Trial<K> {
   gap = Gap { least: least * 1us, most: most * 1us }
   join: Join<K, Int, Int> = match kind {
     :all_pairs => Join.all_pairs(gap)
     :nearest => Join.nearest(gap)
-    :nearest_by_greatest => Join.nearest_by(gap, by_remainder_then_greatest)
-    :nearest_by_arrival => Join.nearest_by(gap, by_remainder)
+    :nearest_by_greatest => Join.nearest_by(gap, by_remainder_then_greatest(_, _, 3))
+    :nearest_by_arrival => Join.nearest_by(gap, by_remainder(_, _, 3))
+    :one_to_one => Join.one_to_one(gap)
+    :one_to_one_by_greatest => Join.one_to_one_by(
+      gap,
+      by_remainder_then_greatest(_, _, 2),
+      by_remainder_then_greatest(_, _, 3),
+    )
+    :one_to_one_by_arrival => Join.one_to_one_by(gap, by_remainder(_, _, 2), by_remainder(_, _, 3))
   }
 
   Trial { join, keys, model: Model { kind, least, most } }
@@ -163,8 +172,8 @@ test "a key can be a record" {
 }
 
 test "the same items give the same answers in any order, under the tightest promises" {
-  // The other kind leaves some ties to the order of arrival.
-  kind = each(Kind.all_pairs, :nearest, :nearest_by_greatest)
+  // The other kinds leave some ties to the order of arrival.
+  kind = each(Kind.all_pairs, :nearest, :nearest_by_greatest, :one_to_one, :one_to_one_by_greatest)
   var rng = random.new(each(0..40))
   least = rng.below(13) - 8
   most = least + rng.below(10)
@@ -190,4 +199,28 @@ test "the same items give the same answers in any order, under the tightest prom
   }
 
   expect results.size == 1
+}
+
+// The most pairs that these items can make, found by trying every way to pair them.
+fn most_pairs(model: Model, lefts: [Event], rights: [Event]) -> Int {
+  left = lefts.first() else return 0
+  var most = most_pairs(model, lefts[1..], rights)
+  for right in rights.filter(right => model.fits(left, right)) {
+    most = max(most, 1 + most_pairs(model, lefts[1..], rights.filter(other => other != right)))
+  }
+
+  most
+}
+
+test "no other one-to-one matching has more pairs" {
+  var rng = random.new(each(0..300))
+  least = rng.below(9) - 6
+  var trial = Trial<Int>.new(:one_to_one, least, least + rng.below(6), [0])
+  for value in 0..12 {
+    trial.add(Side.all[rng.below(2)], Event { key: 0, time: rng.below(10), value })
+  }
+
+  trial.finish()
+  expect trial.answers.count(answer => answer.left is not none and answer.right is not none)
+    == most_pairs(trial.model, trial.model.lefts, trial.model.rights)
 }

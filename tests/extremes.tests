@@ -4,39 +4,47 @@ import ./helpers { Names, at, brief }
 const earliest = Moment.epoch() - (1 << 59) * 1us
 const latest = Moment.epoch() + (1 << 59) * 1us
 
-fn either_kind(gap: Gap) -> Names {
-  if each(false, true) { Names.nearest(gap) } else { Names.all_pairs(gap) }
+fn each_kind(gap: Gap) -> Names {
+  each(Names.all_pairs(gap), Names.nearest(gap), Names.one_to_one(gap))
 }
 
 test "two empty streams have no answers, and can be finished twice" {
-  var join = either_kind(Gap.within(5s))
+  var join = each_kind(Gap.within(5s))
   expect join.finish().is_empty() and join.finish().is_empty()
   expect join.left_promise() == :ended and join.right_promise() == :ended
 }
 
 test "each stream has its own promise" {
-  var join = either_kind(Gap.within(5s))
+  var join = each_kind(Gap.within(5s))
   _ = join.promise_left(at(7))
   expect join.left_promise() == :nothing_before(at(7)) and join.right_promise() == :nothing_yet
 }
 
 test "the widest gap reaches from one end of time to the other" {
   (left, right) = each((earliest, latest), (latest, earliest))
-  var join = either_kind(Gap.within(latest - earliest))
+  var join = each_kind(Gap.within(latest - earliest))
   expect brief(join.add_left("k", left, "a") + join.add_right("k", right, "x") + join.finish())
     == "a+x"
 }
 
 test "a gap that reaches past the end of time doesn't pair the items that are there" {
   time = each(earliest, latest)
-  var join = either_kind(each(Gap { least: 1s, most: 5s }, Gap { least: -5s, most: -1s }))
+  var join = each_kind(each(Gap { least: 1s, most: 5s }, Gap { least: -5s, most: -1s }))
   expect brief(join.add_left("k", time, "a") + join.add_right("k", time, "x") + join.finish())
     == "+x a+"
 }
 
 test "an item that's added twice counts as two" {
-  var join = either_kind(Gap.within(0s))
+  gap = Gap.within(0s)
+  var join = each(Names.all_pairs(gap), Names.nearest(gap))
   _ = join.add_left("k", at(1), "a")
   _ = join.add_left("k", at(1), "a")
   expect brief(join.add_right("k", at(1), "x") + join.finish()) == "a+x a+x"
+}
+
+test "an item that's added twice can have two answers in a one-to-one join" {
+  var join = Names.one_to_one(Gap.within(0s))
+  _ = join.add_left("k", at(1), "a")
+  _ = join.add_left("k", at(1), "a")
+  expect brief(join.add_right("k", at(1), "x") + join.finish()) == "a+x a+"
 }
