@@ -9,20 +9,24 @@ data Totals { pairs: Int = 0, unmatched: Int = 0, most_held: Int = 0 }
 data WrongTotals { expected: Totals, found: Totals }
 
 // A join, and the totals of what it has done so far.
-type Run { join: Join<Text, (), ()>, start: MonotonicTime, totals: Totals = Totals {} }
+type Run { join: Join<Text, Int, Int>, start: MonotonicTime, totals: Totals = Totals {} }
 
-fn Run.new(take join: Join<Text, (), ()>) -> Run { Run { join, start: Clock.monotonic() } }
+fn Run.new(take join: Join<Text, Int, Int>) -> Run { Run { join, start: Clock.monotonic() } }
 
-fn Run.left(edit self, key: Str, ms: Int) { @count(@join.add_left(key, Moment.from_ms(ms), ())) }
+fn Run.left(edit self, key: Str, ms: Int, value: Int = 0) {
+  @count(@join.add_left(key, Moment.from_ms(ms), value))
+}
 
-fn Run.right(edit self, key: Str, ms: Int) { @count(@join.add_right(key, Moment.from_ms(ms), ())) }
+fn Run.right(edit self, key: Str, ms: Int, value: Int = 0) {
+  @count(@join.add_right(key, Moment.from_ms(ms), value))
+}
 
 fn Run.promise_both(edit self, ms: Int) {
   @count(@join.promise_left(Moment.from_ms(ms)))
   @count(@join.promise_right(Moment.from_ms(ms)))
 }
 
-fn Run.count(edit self, outcomes: [Outcome<Text, (), ()>]) {
+fn Run.count(edit self, outcomes: [Outcome<Text, Int, Int>]) {
   pairs = outcomes.count(outcome => outcome is :pair(_, _))
   @totals.pairs += pairs
   @totals.unmatched += outcomes.size - pairs
@@ -41,7 +45,7 @@ fn Run.finish(edit self, name: Str, expected: Totals) {
 
 // Each request has its own key, and nine in ten get a reply. Both streams are a little out of
 // order.
-fn replies(name: Str, take join: Join<Text, (), ()>, count: Int) {
+fn replies(name: Str, take join: Join<Text, Int, Int>, count: Int) {
   var run = Run(join), rng = random.new(1)
   for n in 0..count {
     sent = n + rng.below(50)
@@ -55,7 +59,7 @@ fn replies(name: Str, take join: Join<Text, (), ()>, count: Int) {
 }
 
 // Nothing is promised, and one key's items come newest first, so all are held until the end.
-fn backward(name: Str, take join: Join<Text, (), ()>, count: Int) {
+fn backward(name: Str, take join: Join<Text, Int, Int>, count: Int) {
   var run = Run(join)
   for n in reverse 0..count {
     run.left("key", n)
@@ -94,6 +98,45 @@ fn trades_and_quotes(count: Int) {
   })
 }
 
+// Each customer makes ten orders, and always has one waiting for its payment. Each item is followed
+// by promises.
+fn many_customers(count: Int) {
+  customers = count / 10
+  var run = Run(Join.one_to_one(Gap.right_after(24h)))
+  for n in 0..count + customers {
+    if n < count { run.left("customer {n % customers}", n) }
+    run.promise_both(n)
+    if n >= customers { run.right("customer {n % customers}", n) }
+    run.promise_both(n + 1)
+  }
+
+  run.finish("many customers, one to one", Totals { pairs: count, most_held: customers + 2 })
+}
+
+// All items have the same key and time, so only their values put them in order.
+fn all_at_once(count: Int) {
+  var run = Run(Join.one_to_one(Gap.within(0s))), rng = random.new(1)
+  for _ in 0..count {
+    run.left("key", 0, rng.below(count))
+    run.right("key", 0, rng.below(count))
+  }
+
+  run.finish("all at once, one to one", Totals { pairs: count, most_held: 2 * count })
+}
+
+// The left items all tie, and each call pairs just one of them, so they mustn't be sorted each
+// time.
+fn one_at_a_time(count: Int) {
+  var run = Run(Join.one_to_one(Gap.right_after(24h))), rng = random.new(1)
+  for _ in 0..count { run.left("key", 0, rng.below(count)) }
+  for n in 0..count {
+    run.right("key", n)
+    run.promise_both(n + 1)
+  }
+
+  run.finish("one at a time, one to one", Totals { pairs: count, most_held: count + 1 })
+}
+
 fn main() {
   times = match Env.args() {
     [argument] => argument.to_int() else panic("the argument has to be a number")
@@ -103,8 +146,13 @@ fn main() {
   count = 100_000 * times
   replies("replies, all pairs", Join.all_pairs(Gap.right_after(1s)), count)
   replies("replies, nearest", Join.nearest(Gap.right_after(1s)), count)
+  replies("replies, one to one", Join.one_to_one(Gap.right_after(1s)), count)
   backward("backward, all pairs", Join.all_pairs(Gap.within(0s)), count)
   backward("backward, nearest", Join.nearest(Gap.within(24h)), count)
+  backward("backward, one to one", Join.one_to_one(Gap.within(24h)), count)
   left_far_ahead(count)
   trades_and_quotes(count)
+  many_customers(count)
+  all_at_once(count)
+  one_at_a_time(count)
 }

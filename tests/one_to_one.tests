@@ -112,6 +112,21 @@ test "a right item can be unmatched before its own stream's promise has passed i
   expect brief(join.promise_right(at(3))) == "+20 1+10" and held(join) == (0, 0)
 }
 
+test "300,000 items that tie on each side are paired in order of value" {
+  set_time_limit(120s)
+  var join = Numbers.one_to_one(Gap.right_after(10m))
+  for value in reverse 1..=300_000 { add_lefts(edit join, [(0, value)]) }
+  for value in reverse 1..300_000 { add_rights(edit join, [(1, value)]) }
+  outcomes = join.finish()
+  expect outcomes.size == 300_000
+  expect Set.of(outcomes.filter_map(outcome => match outcome {
+    :pair(left, right) if left.value == right.value => some(left.value)
+    else => none
+  })).size == 299_999
+
+  expect brief(outcomes.filter(outcome => outcome is not :pair(_, _))) == "300000+"
+}
+
 fn is_lower(a: F64, b: F64) -> Bool { a.ordered_bits() < b.ordered_bits() }
 
 test "the order of arrival doesn't decide a tie between floats" {
