@@ -95,22 +95,24 @@ fn OneToOne.answer_heads(edit self, key: K) {
 // Gives one answer about a key's earliest items, or returns false if none is certain.
 fn OneToOne.answer_head(edit self, key: K) -> Bool {
   left_head = @state.lefts.first_in(key, all_time)
-  if left_head is some(id) and @is_unmatched_left(id) {
-    @give_up_left(id)
-    return true
-  }
-
   right_head = @state.rights.first_in(key, all_time)
-  if right_head is some(id) and @is_unmatched_right(id) {
+  if left_head is some(left) and right_head is some(right) and @are_within_gap(left, right) {
+    @pair_if_certain(left, right)
+  } else if left_head is some(id) and @is_unmatched_left(id) {
+    @give_up_left(id)
+    true
+  } else if right_head is some(id) and @is_unmatched_right(id) {
     @give_up_right(id)
-    return true
+    true
+  } else {
+    false
   }
+}
 
-  (some(left), some(right)) = (left_head, right_head) else return false
+// Reports a pair, or arranges to look again when the promise that it needs has come.
+fn OneToOne.pair_if_certain(edit self, left: Id, right: Id) -> Bool {
   left_time = @state.lefts.item(left).time
   right_time = @state.rights.item(right).time
-  if not right_times(@state.gap, left_time).has(right_time.micros()) { return false }
-
   if not has_passed(@state.right_promise, right_time.micros()) {
     @state.set_left_deadline(left, right_time.micros())
     false
@@ -130,6 +132,10 @@ fn OneToOne.pair_heads(edit self, left_head: Id, right_head: Id) {
   @state.pair(left, right)
   @state.release_left(left)
   @state.release_right(right)
+}
+
+fn OneToOne.are_within_gap(self, left: Id, right: Id) -> Bool {
+  right_times(@state.gap, @state.lefts.item(left).time).has(@state.rights.item(right).time.micros())
 }
 
 // Whether no possible partner is held, and none can still come.
