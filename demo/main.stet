@@ -7,6 +7,7 @@ import gapjoin { Gap, Join, Outcome }
 data Order { product: Text }
 data Payment { dollars: Int }
 
+Order is Ordered
 Payment is Ordered
 
 type Message = order(Text, Order) | payment(Text, Payment)
@@ -62,6 +63,18 @@ fn find_double_payment() {
   report(join.finish())
 }
 
+// Here the key is a customer, and each payment pays for one order. A nearest join would give both
+// orders the first payment.
+fn pay_in_turn() {
+  var join = Join<Text, Order, Payment>.one_to_one(Gap.right_after(10m))
+  start = Moment.epoch()
+  report(join.add_left("Ada", start, Order { product: "bowl" }))
+  report(join.add_left("Ada", start + 2m, Order { product: "spoon" }))
+  report(join.add_right("Ada", start + 3m, Payment { dollars: 8 }))
+  report(join.add_right("Ada", start + 5m, Payment { dollars: 3 }))
+  report(join.finish())
+}
+
 fn main() {
   var join = Join<Text, Order, Payment>.all_pairs(Gap.right_after(10m))
   for (minute, message) in messages() {
@@ -78,4 +91,7 @@ fn main() {
 
   Console.print("with one payment for each order:")
   find_double_payment()
+
+  Console.print("with one order for each payment too:")
+  pay_in_turn()
 }

@@ -15,5 +15,8 @@ test "each order and payment is accounted for" {
     "with one payment for each order:",
     "F6: $13 matches no order",
     "F6: $12 paid for the jug",
+    "with one order for each payment too:",
+    "Ada: $8 paid for the bowl",
+    "Ada: $3 paid for the spoon",
   ]
 }

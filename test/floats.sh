@@ -1,10 +1,11 @@
 #!/bin/sh
-# `Join.nearest` has to refuse right values that hold a float, since the order of arrival could
-# decide their ties. The same types with Ints in place of the floats have to be accepted.
+# `Join.nearest` has to refuse right values that hold a float, and `Join.one_to_one` such values on
+# either side, since the order of arrival could decide their ties. The same types with Ints in place
+# of the floats have to be accepted.
 set -eu
 mkdir -p tmp
 
-# Checks a program whose right values have the type $1, in which Number stands for $2.
+# Checks a program that makes a join by $1, in which Number stands for $2.
 check() {
   cat > tmp/floats.stet <<END
 import gapjoin { Gap, Join }
@@ -15,7 +16,7 @@ pub data Quote { price: Number, id: Int }
 Quote is Ordered
 
 fn main() {
-  _ = Join<Int, F64, $1>.nearest(Gap.within(5s))
+  _ = $1(Gap.within(5s))
 }
 END
   stet check tmp/floats.stet > tmp/floats.log 2>&1
@@ -29,9 +30,12 @@ stop() {
 
 trap 'rm -f tmp/floats.stet tmp/floats.log' EXIT
 for value in Number '(Text, Number)' 'List<Number>' Quote; do
-  check "$value" Int || stop "$value was refused with Ints"
-  for float in F32 F64; do
-    if check "$value" $float; then stop "$value was accepted with $float"; fi
-    grep -q 'unmet-trait.*float' tmp/floats.log || stop "$value was refused for another reason"
+  for join in "Join<Int, F64, $value>.nearest" \
+    "Join<Int, Int, $value>.one_to_one" "Join<Int, $value, Int>.one_to_one"; do
+    check "$join" Int || stop "$join was refused with Ints"
+    for float in F32 F64; do
+      if check "$join" $float; then stop "$join was accepted with $float"; fi
+      grep -q 'unmet-trait.*float' tmp/floats.log || stop "$join was refused for another reason"
+    done
   done
 done
