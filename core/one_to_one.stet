@@ -152,11 +152,11 @@ fn OneToOne.is_unmatched_right(self, id: Id) -> Bool {
 }
 
 fn OneToOne.give_up_left(edit self, id: Id) {
-  @left_ties.forget(@state.lefts.item(id))
+  @left_ties.forget(@state.lefts, id)
   @state.release_left(id)
 }
 
 fn OneToOne.give_up_right(edit self, id: Id) {
-  @right_ties.forget(@state.rights.item(id))
+  @right_ties.forget(@state.rights, id)
   @state.release_right(id)
 }

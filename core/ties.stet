@@ -6,6 +6,8 @@
 import ./gap { Span }
 import ./items { Item }
 import ./nearness { TieBreak }
+import ./oldest_first { can_sort, goes_before, is_ahead }
+import ./promise { Promise, may_bring }
 import ./shelf { Id, Shelf }
 
 pub type Ties<K: Key + Ordered + Copy + Owned, V: Copy + Owned> {
@@ -15,27 +17,55 @@ pub type Ties<K: Key + Ordered + Copy + Owned, V: Copy + Owned> {
 }
 
 pub fn Ties.new(take precedes: fn(V, V) -> Bool) -> Ties<K, V> {
+  claim identical(result.order.precedes, old precedes) and result.is_empty()
+
   Ties { order: TieBreak { precedes }, queues: Map() }
 }
 
 // Returns the first of the held items that have the same key and time as this one. The caller has
 // to release it.
 internal fn Ties.take_first(edit self, shelf: Shelf<K, V>, id: Id) -> Id {
+  proved require shelf.held.has(id) and @agrees_with(shelf, none)
+
+  spec key = shelf.seen[id].key
+  spec time = shelf.seen[id].time.micros()
+
+  claim is_held_at(shelf, result, key, time)
+  claim every other: Id {
+    if other != result and is_held_at(shelf, other, key, time) {
+      is_ahead(@order, shelf.seen, result, other)
+    }
+  }
+
+  claim @agrees_with(shelf, result) and identical(@order, old @order)
+  claim every promise: Promise {
+    if (old self).is_closed_by(promise) and not may_bring(promise, time) { @is_closed_by(promise) }
+  }
+
   item = shelf.item(id)
   place = (item.key, item.time.micros())
   var queue = @queues.swap_remove(place) else @sorted_queue(shelf, item.key, item.time)
-  first = queue.pop() else panic("a queue is never empty")
+  first = queue.pop() else never
   if not queue.is_empty() { @queues[place] = queue }
   first
 }
 
 // Call this before an item is released out of turn. That only happens if it's unmatched, and then
 // so are all that tie with it.
-pub fn Ties.forget(edit self, item: Item<K, V>) {
+internal fn Ties.forget(edit self, shelf: Shelf<K, V>, id: Id) {
+  proved require shelf.held.has(id) and @agrees_with(shelf, none)
+  claim @agrees_with(shelf, id) and identical(@order, old @order)
+  claim every promise: Promise {
+    if (old self).is_closed_by(promise) { @is_closed_by(promise) }
+  }
+
+  item = shelf.item(id)
   _ = @queues.swap_remove((item.key, item.time.micros()))
 }
 
 fn Ties.sorted_queue(self, shelf: Shelf<K, V>, key: K, time: Moment) -> List<Id> {
+  claim is_queue(@order, result, shelf, key, time.micros(), none)
+
   ids = shelf.all_in(key, Span { first: time.micros(), last: time.micros() })
   if ids.size == 1 { return ids }
 
@@ -48,4 +78,81 @@ fn Ties.sorted_queue(self, shelf: Shelf<K, V>, key: K, time: Moment) -> List<Id>
 // If the comparison prefers neither value, the first to arrive goes first.
 fn goes_first<V: Owned>(order: TieBreak<V>, a: (Id, V), b: (Id, V)) -> Bool {
   if a.0 < b.0 { not order.precedes(b.1, a.1) } else { order.precedes(a.1, b.1) }
+}
+
+// The rest of this file is for the claims.
+
+pub spec fn Ties.is_empty(self) -> Bool { @queues.is_empty() }
+
+// Whether each queue has just the held items with its key and time, but for one that's leaving.
+pub spec fn Ties.agrees_with(self, shelf: Shelf<K, V>, leaving: Id?) -> Bool {
+  opaque
+  every place, queue in @queues {
+    queue.size > 0 and is_queue(@order, queue, shelf, place.0, place.1, leaving)
+  }
+}
+
+// Whether no item can come that belongs in one of the queues.
+pub spec fn Ties.is_closed_by(self, promise: Promise) -> Bool {
+  every place, _ in @queues { not may_bring(promise, place.1) }
+}
+
+spec fn is_queue<K: Key + Ordered + Copy + Owned, V: Owned>(
+  order: TieBreak<V>,
+  queue: [Id],
+  shelf: Shelf<K, V>,
+  key: K,
+  time: Int,
+  leaving: Id?,
+) -> Bool {
+  (every id in queue { id != leaving and is_held_at(shelf, id, key, time) })
+    and (every id: Id {
+      if id != leaving and is_held_at(shelf, id, key, time) { queue.has(id) }
+    })
+    and every i in 0..queue.size {
+      every j in 0..i {
+        queue[i] != queue[j] and is_ahead(order, shelf.seen, queue[i], queue[j])
+      }
+    }
+}
+
+pub spec fn is_held_at<K: Key + Ordered + Copy + Owned, V: Owned>(
+  shelf: Shelf<K, V>,
+  id: Id,
+  key: K,
+  time: Int,
+) -> Bool {
+  shelf.held.has(id) and shelf.seen[id].key == key and shelf.seen[id].time.micros() == time
+}
+
+// The queues are still right once the item that's leaving has left.
+pub proof fn Ties.agrees_after_release(self, was: Shelf<K, V>, leaving: Id?, shelf: Shelf<K, V>) {
+  require @agrees_with(was, leaving) and identical(shelf.seen, was.seen)
+  require every id: Id { shelf.held.has(id) == (id != leaving and was.held.has(id)) }
+  claim @agrees_with(shelf, none)
+
+  unfold @agrees_with(was, leaving)
+  unfold @agrees_with(shelf, none)
+}
+
+// An item that keeps its stream's promise belongs in none of the queues.
+pub proof fn Ties.agrees_after_add(
+  self,
+  was: Shelf<K, V>,
+  promise: Promise,
+  item: Item<K, V>,
+  shelf: Shelf<K, V>,
+) {
+  require @agrees_with(was, none)
+    and @is_closed_by(promise)
+    and may_bring(promise, item.time.micros())
+  require identical(shelf.seen, was.seen + [item])
+  require every id: Id {
+    id == was.seen.size or shelf.held.has(id) == was.held.has(id)
+  }
+
+  claim @agrees_with(shelf, none)
+
+  unfold @agrees_with(was, none)
+  unfold @agrees_with(shelf, none)
 }

@@ -24,6 +24,6 @@ test "items that leave out of turn leave nothing behind" {
   ids = [20, 10].map(value => add(edit shelf, "a", 5, value))
   expect shelf.remove(ties.take_first(shelf, ids[0])).item.value == 10
   expect ties.queues.size == 1
-  ties.forget(shelf.item(ids[0]))
+  ties.forget(shelf, ids[0])
   expect ties.queues.is_empty()
 }

@@ -1,0 +1,82 @@
+// Who pairs with whom in a one-to-one join of two complete lists. It's written from the ticket, and
+// none of it is compiled.
+
+import ./complete_join { fits, is_order }
+import ./gap { Gap }
+import ./items { Item }
+import ./nearness { TieBreak }
+
+// Two lists of items in their order of arrival, and what puts each in order of time.
+pub spec data Lines<K: Key, L: Owned, R: Owned> {
+  gap: Gap,
+  left_ties: TieBreak<L>,
+  right_ties: TieBreak<R>,
+  lefts: List<Item<K, L>>,
+  rights: List<Item<K, R>>,
+}
+
+// Whether a left item takes a right item. It does if they fit, no earlier left item has taken this
+// right item, and it doesn't take an earlier one.
+pub spec fn Lines.takes(self, left: Int, right: Int) -> Bool {
+  opaque
+
+  decreases @left_place(left) + @right_place(right)
+
+  @can_pair(left, right)
+    and not (any other in 0..@lefts.size {
+      @left_place(other) < @left_place(left) and @takes(other, right)
+    })
+    and not any other in 0..@rights.size {
+      @right_place(other) < @right_place(right) and @takes(left, other)
+    }
+}
+
+pub spec fn Lines.can_pair(self, left: Int, right: Int) -> Bool {
+  0 <= left < @lefts.size and 0 <= right < @rights.size and fits(@gap, @lefts[left], @rights[right])
+}
+
+pub spec fn Lines.left_place(self, left: Int) -> Int { place(@left_ties, @lefts, left) }
+
+pub spec fn Lines.right_place(self, right: Int) -> Int { place(@right_ties, @rights, right) }
+
+// An item's position once its list has been put in order.
+pub spec fn place<K, V: Owned>(ties: TieBreak<V>, items: [Item<K, V>], id: Int) -> Int {
+  opaque
+
+  claim result >= 0
+
+  range_list(0, items.size).count(other => goes_before(ties, items, other, id))
+}
+
+// Whether the item at position a goes before the one at b: by time, then by value, and then by
+// order of arrival.
+pub spec fn goes_before<K, V: Owned>(
+  ties: TieBreak<V>,
+  items: [Item<K, V>],
+  a: Int,
+  b: Int,
+) -> Bool {
+  if not (0 <= a < items.size and 0 <= b < items.size) { return false }
+  (first, second) = (items[a], items[b])
+  if first.time != second.time { return first.time < second.time }
+  ties.precedes(first.value, second.value)
+    or (not ties.precedes(second.value, first.value) and a < b)
+}
+
+// Whether a list can be put in order by this comparison, as it can by `<`. It's an order, and
+// values that it can't tell apart compare alike with all the rest.
+pub spec fn can_sort<V: Owned>(ties: TieBreak<V>) -> Bool {
+  opaque
+  is_order(ties) and every a: V {
+    every b: V {
+      every c: V {
+        if ties.precedes(a, c) { ties.precedes(a, b) or ties.precedes(b, c) }
+      }
+    }
+  }
+}
+
+// The same as `goes_before`, but it asks nothing of a comparison that can't sort.
+pub spec fn is_ahead<K, V: Owned>(ties: TieBreak<V>, items: [Item<K, V>], a: Int, b: Int) -> Bool {
+  not can_sort(ties) or goes_before(ties, items, a, b)
+}
