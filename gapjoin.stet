@@ -63,7 +63,7 @@ pub type Join<K: Key + Ordered + Copy + Owned, L: Copy + Owned, R: Copy + Owned>
   claim match @kind {
     :all_pairs(join) => join.has_given_what_is_certain() and join.is_settled()
     :nearest(join) => join.has_given_what_is_certain() and join.is_settled() and join.is_on_time()
-    :one_to_one(_) => true
+    :one_to_one(join) => join.is_settled() and join.is_on_time()
   }
 
   // So once both streams have ended, the results are those of a join of the complete lists.
@@ -72,6 +72,9 @@ pub type Join<K: Key + Ordered + Copy + Owned, L: Copy + Owned, R: Copy + Owned>
     :nearest(join) => join.is_complete_if_ended()
     :one_to_one(_) => true
   }
+
+  // In a one-to-one join no item is in two pairs, and one that's in a pair is no longer held.
+  claim if @kind is :one_to_one(join) { join.pairs_each_item_once() }
 
   claim every pub method {
     @lists().gap == (old self).lists().gap
@@ -347,7 +350,7 @@ spec fn Join.are_final(self, outcomes: [Outcome<K, L, R>]) -> Bool {
     match @kind {
       :all_pairs(join) => join.is_final(outcome)
       :nearest(join) => join.is_final(outcome)
-      :one_to_one(_) => true
+      :one_to_one(join) => join.is_final(outcome)
     }
   }
 }

@@ -10,24 +10,49 @@
 // When the heads can be paired but a promise is missing, one of them gets an earlier deadline,
 // which is the other's time.
 
+part one_to_one_terms, one_to_one_lemmas
+
+import ./complete_join { fits }
 import ./gap { Gap, all_time, left_times, right_times }
-import ./items { Item, Outcome }
-import ./promise { Promise, has_passed }
-import ./shelf { Id }
+import ./items { Answer, Item, Outcome, once_if, stands_for }
+import ./nearness { TieBreak }
+import ./oldest_first { Lines, is_ahead }
+import ./promise { Promise, has_passed, may_bring }
+import ./shelf { Id, Shelf }
 import ./state { State }
-import ./ties { Ties }
+import ./ties { Ties, is_held_at }
 
 pub type OneToOne<K: Key + Ordered + Copy + Owned, L: Copy + Owned, R: Copy + Owned> {
   pub readonly state: State<K, L, R>,
   pub readonly left_ties: Ties<K, L>,
   pub readonly right_ties: Ties<K, R>,
 }
+  claim @pairs_each_item_once()
+  claim @pairs_only_heads()
+  claim @gives_up_on_none_too_soon()
+  claim @skips_nobody()
+  claim @lefts_have_deadlines()
+  claim @rights_have_deadlines()
+  claim @left_ties.agrees_with(@state.lefts, none) and @left_ties.is_closed_by(@state.left_promise)
+  claim @right_ties.agrees_with(@state.rights, none)
+    and @right_ties.is_closed_by(@state.right_promise)
+  claim every method {
+    identical(@left_ties.order, old @left_ties.order)
+      and identical(@right_ties.order, old @right_ties.order)
+  }
+  claim every pub method {
+    if (old self).is_on_time() { @is_on_time() }
+  }
 
 pub fn OneToOne.new(
   gap: Gap,
   take left_precedes: fn(L, L) -> Bool,
   take right_precedes: fn(R, R) -> Bool,
 ) -> OneToOne<K, L, R> {
+  claim result.state.is_new(gap) and result.is_on_time() and result.is_settled()
+  claim identical(result.left_ties.order.precedes, old left_precedes)
+  claim identical(result.right_ties.order.precedes, old right_precedes)
+
   OneToOne {
     state: State.new(gap),
     left_ties: Ties.new(left_precedes),
@@ -39,61 +64,128 @@ pub fn OneToOne.promise(edit self, left: Promise, right: Promise) { @state.promi
 
 pub fn OneToOne.add_left(edit self, take item: Item<K, L>) {
   require not has_passed(@state.left_promise, item.time.micros())
+  claim @state.only_gained_left(old @state, old item)
 
   key = item.key
   deadline = right_times(@state.gap, item.time).last
   _ = @state.add_left(item, deadline)
+  proof @left_ties.agrees_after_add(old @state.lefts, @state.left_promise, old item, @state.lefts)
   @answer_heads(key)
+  proof @keeps_other_keys_on_time(old self, key)
 }
 
 pub fn OneToOne.add_right(edit self, take item: Item<K, R>) {
   require not has_passed(@state.right_promise, item.time.micros())
+  claim @state.only_gained_right(old @state, old item)
 
   key = item.key
   deadline = left_times(@state.gap, item.time).last
   _ = @state.add_right(item, deadline)
+  proof @right_ties.agrees_after_add(
+    old @state.rights,
+    @state.right_promise,
+    old item,
+    @state.rights,
+  )
   @answer_heads(key)
+  proof @keeps_other_keys_on_time(old self, key)
 }
 
 // Reviews each item that's due, and returns the answers since the last call.
 pub fn OneToOne.settle(edit self) -> List<Outcome<K, L, R>> {
-  while @state.lefts.next_due(@state.right_promise) is some(id) { @review_left(id) }
-  while @state.rights.next_due(@state.left_promise) is some(id) { @review_right(id) }
-  @state.deliver()
+  claim @state.has_same_input(old @state) and @state.has_delivered(old @state, result)
+  claim every outcome in @state.outbox.outcomes { @is_final(outcome) }
+  claim if (old self).is_on_time() { @is_settled() }
+
+  @review_all_due()
+  outcomes = @state.deliver()
+  proof @gives_only_final_outcomes()
+  proof if (old self).is_on_time() { @settles_when_nothing_is_due() }
+  outcomes
+}
+
+fn OneToOne.review_all_due(edit self) {
+  claim @state.has_same_input(old @state)
+  claim @state.lefts.has_nothing_due(@state.right_promise)
+  claim @state.rights.has_nothing_due(@state.left_promise)
+  claim if (old self).is_on_time() { @is_on_time() }
+
+  loop {
+    invariant @state.has_same_input(old @state)
+    invariant if (old self).is_on_time() { @is_on_time() }
+    decreases (@held_count(), @due_count())
+
+    if @state.lefts.next_due(@state.right_promise) is some(id) {
+      @review_left(id)
+    } else if @state.rights.next_due(@state.left_promise) is some(id) {
+      @review_right(id)
+    } else {
+      return
+    }
+  }
 }
 
 // Reports a left item if it's unmatched, and otherwise gives it its usual deadline.
 fn OneToOne.review_left(edit self, id: Id) {
+  proved require @state.lefts.held.get(id) is some(entry) and entry.is_due(@state.right_promise)
+  claim @state.has_same_input(old @state) and @work() < (old self).work()
+  claim if (old self).is_on_time() { @is_on_time() }
+
   key = copy @state.lefts.item(id).key
   last = right_times(@state.gap, @state.lefts.item(id).time).last
   if @is_unmatched_left(id) {
     @give_up_left(id)
   } else {
     @state.set_left_deadline(id, if has_passed(@state.right_promise, last) { none } else { last })
+    prove @state.lefts.due_count(@state.right_promise)
+      < (old @state).lefts.due_count(@state.right_promise)
+    prove @work() < (old self).work()
+    proof @left_ties.agrees_after_release(old @state.lefts, none, @state.lefts)
   }
 
   @answer_heads(key)
+  proof @keeps_other_keys_on_time(old self, key)
 }
 
 fn OneToOne.review_right(edit self, id: Id) {
+  proved require @state.rights.held.get(id) is some(entry) and entry.is_due(@state.left_promise)
+  claim @state.has_same_input(old @state) and @work() < (old self).work()
+  claim if (old self).is_on_time() { @is_on_time() }
+
   key = copy @state.rights.item(id).key
   last = left_times(@state.gap, @state.rights.item(id).time).last
   if @is_unmatched_right(id) {
     @give_up_right(id)
   } else {
     @state.set_right_deadline(id, if has_passed(@state.left_promise, last) { none } else { last })
+    prove @state.rights.due_count(@state.left_promise)
+      < (old @state).rights.due_count(@state.left_promise)
+    prove @work() < (old self).work()
+    proof @right_ties.agrees_after_release(old @state.rights, none, @state.rights)
   }
 
   @answer_heads(key)
+  proof @keeps_other_keys_on_time(old self, key)
 }
 
 // Answers a key's earliest items, until the next answer isn't certain.
 fn OneToOne.answer_heads(edit self, key: K) {
-  while @answer_head(key) {}
+  claim @only_changed_key(old self, key) and @work() <= (old self).work()
+  claim @key_is_on_time(key)
+
+  loop {
+    invariant @only_changed_key(old self, key) and @work() <= (old self).work()
+    decreases @held_count()
+
+    if not @answer_head(key) { return }
+  }
 }
 
 // Gives one answer about a key's earliest items, or returns false if none is certain.
 fn OneToOne.answer_head(edit self, key: K) -> Bool {
+  claim @only_changed_key(old self, key) and @work() <= (old self).work()
+  claim if result { @held_count() < (old self).held_count() } else { @key_is_on_time(key) }
+
   left_head = @state.lefts.first_in(key, all_time)
   right_head = @state.rights.first_in(key, all_time)
   if left_head is some(left) and right_head is some(right) and @are_within_gap(left, right) {
@@ -105,19 +197,31 @@ fn OneToOne.answer_head(edit self, key: K) -> Bool {
     @give_up_right(id)
     true
   } else {
+    proof @is_on_time_if_heads_are(key, left_head, right_head)
     false
   }
 }
 
 // Reports a pair, or arranges to look again when the promise that it needs has come.
 fn OneToOne.pair_if_certain(edit self, left: Id, right: Id) -> Bool {
+  proved require @are_heads(left, right)
+
+  spec key = (old @state).lefts.seen[left].key
+
+  claim @only_changed_key(old self, key) and @work() <= (old self).work()
+  claim if result { @held_count() < (old self).held_count() } else { @key_is_on_time(key) }
+
   left_time = @state.lefts.item(left).time
   right_time = @state.rights.item(right).time
   if not has_passed(@state.right_promise, right_time.micros()) {
     @state.set_left_deadline(left, right_time.micros())
+    proof @left_ties.agrees_after_release(old @state.lefts, none, @state.lefts)
+    proof @is_on_time_if_heads_are(key, left, right)
     false
   } else if not has_passed(@state.left_promise, left_time.micros()) {
     @state.set_right_deadline(right, left_time.micros())
+    proof @right_ties.agrees_after_release(old @state.rights, none, @state.rights)
+    proof @is_on_time_if_heads_are(key, left, right)
     false
   } else {
     @pair_heads(left, right)
@@ -127,36 +231,103 @@ fn OneToOne.pair_if_certain(edit self, left: Id, right: Id) -> Bool {
 
 // Reports a pair of these two items, or of others that tie with them and go first.
 fn OneToOne.pair_heads(edit self, left_head: Id, right_head: Id) {
+  proved require @are_heads(left_head, right_head) and @is_past(left_head, right_head)
+  claim @only_changed_key(old self, old @state.lefts.seen[left_head].key)
+  claim @held_count() < (old self).held_count()
+
   left = @left_ties.take_first(@state.lefts, left_head)
   right = @right_ties.take_first(@state.rights, right_head)
+  proof leads_its_key(@left_ties.order, @state.lefts, left_head, left)
+  proof leads_its_key(@right_ties.order, @state.rights, right_head, right)
+  prove @can_pair(left, right) and @is_past(left, right)
   @state.pair(left, right)
   @state.release_left(left)
   @state.release_right(right)
+  proof @left_ties.agrees_after_release(old @state.lefts, left, @state.lefts)
+  proof @right_ties.agrees_after_release(old @state.rights, right, @state.rights)
+  prove @state.has_same_input(old @state)
+  prove @state.lefts.differs_only_at(old @state.lefts, left)
+  prove @state.rights.differs_only_at(old @state.rights, right)
+  prove every a: Int {
+    every b: Int {
+      @state.times_paired(a, b)
+        == (old @state).times_paired(a, b) + once_if(a == left and b == right)
+    }
+  }
+
+  prove @lefts_have_deadlines() by { unfold (old self).lefts_have_deadlines() }
+  prove @rights_have_deadlines() by { unfold (old self).rights_have_deadlines() }
+  prove @pairs_each_item_once()
+  prove every item in @state.lefts.seen {
+    if holds_none_before(old @state.lefts, item) { holds_none_before(@state.lefts, item) }
+  }
+
+  prove every item in @state.rights.seen {
+    if holds_none_before(old @state.rights, item) { holds_none_before(@state.rights, item) }
+  }
+
+  prove @pairs_only_heads() by { unfold (old self).pairs_only_heads() }
+  prove every a: Int {
+    every b: Int {
+      if (old self).is_decided(a, b) { @is_decided(a, b) }
+    }
+  }
+
+  prove @state.times_paired(left, right) > 0
+  prove every b: Int {
+    if (old self).are_candidates(left, b) { @is_decided(left, b) }
+  }
+
+  prove every a: Int {
+    if (old self).are_candidates(a, right) { @is_decided(a, right) }
+  }
+
+  prove @skips_nobody() by { unfold (old self).skips_nobody() }
 }
 
 fn OneToOne.are_within_gap(self, left: Id, right: Id) -> Bool {
+  proved require @state.lefts.held.has(left) and @state.rights.held.has(right)
+
   right_times(@state.gap, @state.lefts.item(left).time).has(@state.rights.item(right).time.micros())
 }
 
 // Whether no possible partner is held, and none can still come.
 fn OneToOne.is_unmatched_left(self, id: Id) -> Bool {
+  proved require @state.lefts.held.has(id)
+  claim result == not @left_may_pair(id)
+
   left = @state.lefts.item(id)
   window = right_times(@state.gap, left.time)
   has_passed(@state.right_promise, window.last) and @state.rights.first_in(left.key, window) is none
 }
 
 fn OneToOne.is_unmatched_right(self, id: Id) -> Bool {
+  proved require @state.rights.held.has(id)
+  claim result == not @right_may_pair(id)
+
   right = @state.rights.item(id)
   window = left_times(@state.gap, right.time)
   has_passed(@state.left_promise, window.last) and @state.lefts.first_in(right.key, window) is none
 }
 
 fn OneToOne.give_up_left(edit self, id: Id) {
+  proved require @state.lefts.held.has(id) and not @left_may_pair(id)
+  claim @only_changed_key(old self, old @state.lefts.seen[id].key)
+  claim @held_count() < (old self).held_count()
+
   @left_ties.forget(@state.lefts, id)
   @state.release_left(id)
+  proof @left_ties.agrees_after_release(old @state.lefts, id, @state.lefts)
 }
 
 fn OneToOne.give_up_right(edit self, id: Id) {
+  proved require @state.rights.held.has(id)
+  proved require not @state.right_has_chance(@state.rights.seen[id])
+    and not @right_has_candidate(id)
+  claim @only_changed_key(old self, old @state.rights.seen[id].key)
+  claim @held_count() < (old self).held_count()
+
   @right_ties.forget(@state.rights, id)
   @state.release_right(id)
+  proof @right_ties.agrees_after_release(old @state.rights, id, @state.rights)
 }

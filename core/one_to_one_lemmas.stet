@@ -1,0 +1,274 @@
+// The longer steps in the one-to-one join's proofs.
+
+part of one_to_one
+
+// What happens to one key's items doesn't hold up another's.
+proof fn OneToOne.keeps_other_keys_on_time(self, was: OneToOne<K, L, R>, key: K) {
+  require @state.gap == was.state.gap
+  require differs_only_for(@state.lefts, was.state.lefts, key)
+  require differs_only_for(@state.rights, was.state.rights, key)
+  claim every other: K {
+    if other != key and was.key_is_on_time(other) { @key_is_on_time(other) }
+  } by {
+    @keeps_key_on_time(was, key, other)
+  }
+}
+
+proof fn OneToOne.keeps_key_on_time(self, was: OneToOne<K, L, R>, changed: K, key: K) {
+  require @state.gap == was.state.gap and key != changed and was.key_is_on_time(key)
+  require differs_only_for(@state.lefts, was.state.lefts, changed)
+  require differs_only_for(@state.rights, was.state.rights, changed)
+  claim @key_is_on_time(key)
+
+  unfold was.key_is_on_time(key)
+  lets_key_be(@state.lefts, was.state.lefts, changed, key)
+  lets_key_be(@state.rights, was.state.rights, changed, key)
+  prove every left: Int {
+    every right: Int {
+      if was.are_candidates(left, right) and was.state.lefts.seen[left].key == key {
+        @are_candidates(left, right)
+      }
+    }
+  }
+
+  prove every left: Int {
+    every right: Int {
+      if @are_candidates(left, right) and @state.lefts.seen[left].key == key {
+        was.are_candidates(left, right) and @is_due_for(left, right)
+      }
+    }
+  } by {
+    prove was.are_candidates(left, right)
+    prove was.is_due_for(left, right)
+  }
+
+  prove every id: Id {
+    if has_no_deadline(@state.lefts, key, id) { @left_has_candidate(id) }
+  } by {
+    prove was.left_has_candidate(id)
+  }
+
+  prove every id: Id {
+    if has_no_deadline(@state.rights, key, id) { @right_has_candidate(id) }
+  } by {
+    prove was.right_has_candidate(id)
+  }
+}
+
+proof fn lets_key_be<K: Key + Ordered + Copy + Owned, V: Owned>(
+  shelf: Shelf<K, V>,
+  was: Shelf<K, V>,
+  changed: K,
+  key: K,
+) {
+  require key != changed and differs_only_for(shelf, was, changed)
+  claim every id: Id {
+    has_no_deadline(shelf, key, id) == has_no_deadline(was, key, id)
+  }
+
+  claim every time: Moment {
+    if is_due_by(was, key, time) { is_due_by(shelf, key, time) }
+  }
+}
+
+proof fn OneToOne.settles_when_nothing_is_due(self) {
+  require @is_on_time()
+  require @state.lefts.has_nothing_due(@state.right_promise)
+  require @state.rights.has_nothing_due(@state.left_promise)
+  claim @is_settled()
+
+  prove every id: Id {
+    if @state.lefts.held.has(id) { @left_may_pair(id) }
+  } by {
+    prove @key_is_on_time(@state.lefts.seen[id].key)
+    unfold @key_is_on_time(@state.lefts.seen[id].key)
+    unfold @lefts_have_deadlines()
+  }
+
+  prove every id: Id {
+    if @state.rights.held.has(id) { @right_may_pair(id) }
+  } by {
+    prove @key_is_on_time(@state.rights.seen[id].key)
+    unfold @key_is_on_time(@state.rights.seen[id].key)
+    unfold @rights_have_deadlines()
+  }
+
+  prove every left: Int {
+    every right: Int {
+      if @are_candidates(left, right) { not @is_past(left, right) }
+    }
+  } by {
+    prove @key_is_on_time(@state.lefts.seen[left].key)
+    unfold @key_is_on_time(@state.lefts.seen[left].key)
+    prove @is_due_for(left, right)
+  }
+}
+
+// With no answer to give, a key's earliest items stand for all the rest.
+proof fn OneToOne.is_on_time_if_heads_are(self, key: K, left_head: Id?, right_head: Id?) {
+  require @state.lefts.is_first_in(key, all_time, left_head)
+  require @state.rights.is_first_in(key, all_time, right_head)
+  require left_head is not some(id) or @left_may_pair(id)
+  require right_head is not some(id) or @right_may_pair(id)
+  require if left_head is some(left) and right_head is some(right) and @can_pair(left, right) {
+    @is_due_for(left, right)
+  }
+
+  claim @key_is_on_time(key)
+
+  unfold @lefts_have_deadlines()
+  unfold @rights_have_deadlines()
+  @leaves_no_older_item()
+  prove every id: Id {
+    if has_no_deadline(@state.lefts, key, id) { @left_has_candidate(id) }
+  } by {
+    left = @state.lefts.seen[id]
+    prove not @state.left_has_chance(left) and @state.left_has_partner(left)
+    prove left_head is some(head) and @left_has_candidate(head)
+    prove right_head is some(head)
+      and @state.rights.seen[head].time.micros() <= left.time.micros() + @state.gap.most.micros()
+    prove every right, _ in @state.rights.seen {
+      if fits(@state.gap, left, @state.rights.seen[right]) {
+        @are_candidates(id, right) or (right_head is some(head) and @are_candidates(id, head))
+      }
+    } by {
+      prove @can_pair(id, right)
+    }
+  }
+
+  prove every id: Id {
+    if has_no_deadline(@state.rights, key, id) { @right_has_candidate(id) }
+  } by {
+    right = @state.rights.seen[id]
+    prove not @state.right_has_chance(right) and @state.right_has_partner(right)
+    prove right_head is some(head) and @right_has_candidate(head)
+    prove left_head is some(head)
+      and @state.lefts.seen[head].time.micros() <= right.time.micros() - @state.gap.least.micros()
+    prove every left, _ in @state.lefts.seen {
+      if fits(@state.gap, @state.lefts.seen[left], right) {
+        @are_candidates(left, id) or (left_head is some(head) and @are_candidates(head, id))
+      }
+    } by {
+      prove @can_pair(left, id)
+    }
+  }
+
+  prove every left: Int {
+    every right: Int {
+      if @are_candidates(left, right) and @state.lefts.seen[left].key == key {
+        @is_due_for(left, right)
+      }
+    }
+  }
+}
+
+// If an item is held and a possible partner isn't, then no older one is.
+proof fn OneToOne.leaves_no_older_item(self) {
+  claim every left: Int {
+    every right: Int {
+      if @can_pair(left, right)
+          and @state.lefts.held.has(left)
+          and not @state.rights.held.has(right) {
+        holds_none_before(@state.rights, @state.rights.seen[right])
+      }
+    }
+  }
+
+  claim every left: Int {
+    every right: Int {
+      if @can_pair(left, right)
+          and @state.rights.held.has(right)
+          and not @state.lefts.held.has(left) {
+        holds_none_before(@state.lefts, @state.lefts.seen[left])
+      }
+    }
+  }
+
+  unfold @skips_nobody()
+  unfold @pairs_each_item_once()
+  unfold @pairs_only_heads()
+}
+
+// An item that ties with the earliest and is ahead of the others that do is first of all.
+proof fn leads_its_key<K: Key + Ordered + Copy + Owned, V: Owned>(
+  order: TieBreak<V>,
+  shelf: Shelf<K, V>,
+  head: Id,
+  first: Id,
+) {
+  require shelf.held.has(head)
+
+  spec item = shelf.seen[head]
+
+  require shelf.is_first_in(item.key, all_time, head)
+    and is_held_at(shelf, first, item.key, item.time.micros())
+  require every other: Id {
+    if other != first and is_held_at(shelf, other, item.key, item.time.micros()) {
+      is_ahead(order, shelf.seen, first, other)
+    }
+  }
+
+  claim holds_none_before(shelf, shelf.seen[first])
+  claim every id, other in shelf.seen {
+    if id != first and shelf.held.has(id) and other.key == item.key {
+      is_ahead(order, shelf.seen, first, id)
+    }
+  }
+}
+
+// An item is only unmatched once each of its possible partners has been paired with another.
+proof fn OneToOne.gives_up_only_on_the_hopeless(self) {
+  claim every left: Int {
+    if @state.outbox.times(:unmatched_left(left)) > 0 {
+      every right: Int {
+        if @can_pair(left, right) { @state.is_paired_right(right) }
+      }
+    }
+  }
+
+  claim every right: Int {
+    if @state.outbox.times(:unmatched_right(right)) > 0 {
+      every left: Int {
+        if @can_pair(left, right) { @state.is_paired_left(left) }
+      }
+    }
+  }
+
+  unfold @state.accounts_for_lefts()
+  unfold @state.accounts_for_rights()
+  unfold @skips_nobody()
+}
+
+proof fn OneToOne.gives_only_final_outcomes(self) {
+  claim every outcome in @state.outbox.outcomes { @is_final(outcome) }
+
+  unfold @state.reports_what_was_added()
+  prove every at, outcome in @state.outbox.outcomes { @is_final(outcome) } by {
+    @given_is_final(@state.outbox.answers[at], outcome)
+  }
+}
+
+proof fn OneToOne.given_is_final(self, answer: Answer, outcome: Outcome<K, L, R>) {
+  require @state.outbox.times(answer) > 0
+  require stands_for(outcome, answer, @state.lefts.seen, @state.rights.seen)
+  claim @is_final(outcome)
+
+  @gives_up_only_on_the_hopeless()
+  unfold @gives_up_on_none_too_soon()
+  unfold @pairs_only_heads()
+  if answer is :unmatched_left(left) {
+    prove every right, item in @state.rights.seen {
+      if fits(@state.gap, @state.lefts.seen[left], item) {
+        @can_pair(left, right) and @state.is_paired_right(right)
+      }
+    }
+  }
+
+  if answer is :unmatched_right(right) {
+    prove every left, item in @state.lefts.seen {
+      if fits(@state.gap, item, @state.rights.seen[right]) {
+        @can_pair(left, right) and @state.is_paired_left(left)
+      }
+    }
+  }
+}
