@@ -11,6 +11,8 @@ import ./core/complete_join { Lists, decides_every_tie, fits, is_order }
 import ./core/gap
 import ./core/items { Answer, has_pair }
 import ./core/nearest { Nearest }
+import ./core/nearness { TieBreak }
+import ./core/oldest_first { can_sort }
 import ./core/one_to_one { OneToOne }
 import ./core/promise { has_passed, may_bring }
 import ./core/state { State }
@@ -63,22 +65,22 @@ pub type Join<K: Key + Ordered + Copy + Owned, L: Copy + Owned, R: Copy + Owned>
   claim match @kind {
     :all_pairs(join) => join.has_given_what_is_certain() and join.is_settled()
     :nearest(join) => join.has_given_what_is_certain() and join.is_settled() and join.is_on_time()
-    :one_to_one(join) => join.is_settled() and join.is_on_time()
+    :one_to_one(join) =>
+      join.has_given_what_is_certain() and join.is_settled() and join.is_on_time()
   }
 
   // So once both streams have ended, the results are those of a join of the complete lists.
   claim match @kind {
     :all_pairs(join) => join.is_complete_if_ended()
     :nearest(join) => join.is_complete_if_ended()
-    :one_to_one(_) => true
+    :one_to_one(join) => join.is_complete_if_ended()
   }
 
   // In a one-to-one join no item is in two pairs, and one that's in a pair is no longer held.
   claim if @kind is :one_to_one(join) { join.pairs_each_item_once() }
 
   claim every pub method {
-    @lists().gap == (old self).lists().gap
-      and identical(@lists().nearest, (old self).lists().nearest)
+    @lists().gap == (old self).lists().gap and identical(@lists().rule, (old self).lists().rule)
   }
 
 // Returns a join that pairs each left item with every right item that has its key and is within
@@ -128,6 +130,18 @@ pub fn Join.nearest_by(gap: Gap, take precedes: fn(R, R) -> Bool) -> Join<K, L, 
 pub fn Join.one_to_one<K: Key + Ordered + Copy + Owned, L: Key + Ordered + Copy + Owned, R: Key + Ordered + Copy + Owned>(
   gap: Gap,
 ) -> Join<K, L, R> {
+  claim result.state().is_new(gap)
+  claim result.lists().rule is :one_to_one(left_ties, right_ties)
+    and goes_by_less(left_ties)
+    and goes_by_less(right_ties)
+
+  // Both lists can be put in order, and no tie is left to the order of arrival.
+  claim result.lists().rule is :one_to_one(left_ties, right_ties)
+    and can_sort(left_ties)
+    and can_sort(right_ties)
+    and decides_every_tie(left_ties)
+    and decides_every_tie(right_ties)
+
   Join.one_to_one_by(gap, is_less, is_less)
 }
 
@@ -139,6 +153,11 @@ pub fn Join.one_to_one_by(
   take left_precedes: fn(L, L) -> Bool,
   take right_precedes: fn(R, R) -> Bool,
 ) -> Join<K, L, R> {
+  claim result.state().is_new(gap)
+  claim result.lists().rule is :one_to_one(left_ties, right_ties)
+    and identical(left_ties.precedes, old left_precedes)
+    and identical(right_ties.precedes, old right_precedes)
+
   Join { kind: :one_to_one(OneToOne.new(gap, left_precedes, right_precedes)) }
 }
 
@@ -269,7 +288,8 @@ pub fn Join.end_right(edit self) -> List<Outcome<K, L, R>> {
 pub fn Join.finish(edit self) -> List<Outcome<K, L, R>> {
   claim @state().has_same_items((old self).state()) and @has_returned(old self, result)
   claim @are_final(result) and @left_promise() == :ended and @right_promise() == :ended
-  claim @lists().is_joined_by(@returned(), @answers())
+  claim if @lists().rule.is_usable() { @lists().is_joined_by(@returned(), @answers()) }
+  claim if @kind is :one_to_one(_) { @held_left() == 0 and @held_right() == 0 }
 
   @end_left() + @end_right()
 }
@@ -324,12 +344,7 @@ internal spec fn Join.lists(self) -> Lists<K, L, R> {
   match @kind {
     :all_pairs(join) => join.lists()
     :nearest(join) => join.lists()
-    :one_to_one(join) => Lists {
-      gap: join.state.gap,
-      nearest: none,
-      lefts: join.state.lefts.seen,
-      rights: join.state.rights.seen,
-    }
+    :one_to_one(join) => join.lists()
   }
 }
 
@@ -338,6 +353,12 @@ internal spec fn Join.returned(self) -> [Outcome<K, L, R>] { @state().outbox.out
 
 // Which items each of those outcomes is about.
 internal spec fn Join.answers(self) -> [Answer] { @state().outbox.answers }
+
+spec fn goes_by_less<V: Ordered + Owned>(ties: TieBreak<V>) -> Bool {
+  every a: V {
+    every b: V { ties.precedes(a, b) == (a < b) }
+  }
+}
 
 // Ties `returned` to what a call really returns.
 spec fn Join.has_returned(self, was: Join<K, L, R>, outcomes: [Outcome<K, L, R>]) -> Bool {

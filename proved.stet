@@ -7,7 +7,7 @@ must only panic explicitly
 must terminate
 
 import ./core/complete_join {
-  Lists, choice_ignores_order, choose, decides_every_tie, includes, is_order,
+  Lists, Rule, choice_ignores_order, choose, decides_every_tie, includes, is_order,
 }
 import ./core/items { Answer }
 import ./core/nearness { TieBreak }
@@ -16,6 +16,8 @@ import ./gapjoin { Gap, Item, Join, Outcome }
 pub type Sample = Join<Text, Text, Int>
 
 pub fn nearest_by_value(gap: Gap) -> Sample { Join.nearest(gap) }
+
+pub fn one_to_one_by_value(gap: Gap) -> Sample { Join.one_to_one(gap) }
 
 pub proof fn partners_ignore_order(
   gap: Gap,
@@ -51,19 +53,23 @@ pub data Run {
 
 // The spec's main promise, from the caller's side. Whatever calls are made on a new join, and in
 // whatever order, their results are the join of the two lists of items that were accepted.
-pub fn run_and_finish(gap: Gap, nearest: TieBreak<Int>?, calls: [Call]) -> Run {
-  claim Lists { gap, nearest, lefts: result.lefts, rights: result.rights }.is_joined_by(
-    result.outcomes, result.answers,
-  )
+pub fn run_and_finish(gap: Gap, rule: Rule<Text, Int>, calls: [Call]) -> Run {
+  claim if rule.is_usable() {
+    Lists { gap, rule, lefts: result.lefts, rights: result.rights }.is_joined_by(
+      result.outcomes, result.answers,
+    )
+  }
 
-  var join: Sample = match nearest {
-    some(ties) => Join.nearest_by(gap, ties.precedes)
-    none => Join.all_pairs(gap)
+  var join: Sample = match rule {
+    :all_pairs => Join.all_pairs(gap)
+    :nearest(ties) => Join.nearest_by(gap, ties.precedes)
+    :one_to_one(left_ties, right_ties) =>
+      Join.one_to_one_by(gap, left_ties.precedes, right_ties.precedes)
   }
 
   var run = Run {}
   for call in calls {
-    invariant identical(join.lists(), Lists { gap, nearest, lefts: run.lefts, rights: run.rights })
+    invariant identical(join.lists(), Lists { gap, rule, lefts: run.lefts, rights: run.rights })
     invariant identical(join.returned(), run.outcomes)
 
     match call {
@@ -87,39 +93,46 @@ pub fn run_and_finish(gap: Gap, nearest: TieBreak<Int>?, calls: [Call]) -> Run {
   run
 }
 
+pub type Kind = all_pairs | nearest | one_to_one
+
 pub data Account { bank: Text, number: Int }
 
 Account is Ordered
 
-pub fn with_int_keys(gap: Gap, is_nearest: Bool, left: Item<Int, Int>, right: Item<Int, Text>) {
-  make_each_call(gap, is_nearest, left, right)
+pub fn with_int_keys(gap: Gap, kind: Kind, left: Item<Int, Int>, right: Item<Int, Text>) {
+  make_each_call(gap, kind, left, right)
 }
 
 pub fn with_tuple_keys(
   gap: Gap,
-  is_nearest: Bool,
+  kind: Kind,
   left: Item<(Int, Text), Text>,
   right: Item<(Int, Text), Int>,
 ) {
-  make_each_call(gap, is_nearest, left, right)
+  make_each_call(gap, kind, left, right)
 }
 
 pub fn with_record_keys(
   gap: Gap,
-  is_nearest: Bool,
+  kind: Kind,
   left: Item<Account, Text>,
   right: Item<Account, Account>,
 ) {
-  make_each_call(gap, is_nearest, left, right)
+  make_each_call(gap, kind, left, right)
 }
 
-fn make_each_call<K: Key + Ordered + Copy + Owned, L: Copy + Owned, R: Key + Ordered + Copy + Owned>(
+fn make_each_call<K: Key + Ordered + Copy + Owned, L: Key + Ordered + Copy + Owned, R: Key + Ordered + Copy + Owned>(
   gap: Gap,
-  is_nearest: Bool,
+  kind: Kind,
   left: Item<K, L>,
   right: Item<K, R>,
 ) {
-  var join: Join<K, L, R> = if is_nearest { Join.nearest(gap) } else { Join.all_pairs(gap) }
+  var join: Join<K, L, R> = match kind {
+    :all_pairs => Join.all_pairs(gap)
+    :nearest => Join.nearest(gap)
+    :one_to_one => Join.one_to_one(gap)
+  }
+
   _ = join.add_left(left.key, left.time, left.value)
   _ = join.add_right(right.key, right.time, right.value)
   _ = join.promise_left(left.time)

@@ -169,7 +169,7 @@ fn AllPairs.release_rights(edit self) {
 // The rest of this file is for the claims.
 
 pub spec fn AllPairs.lists(self) -> Lists<K, L, R> {
-  Lists { gap: @state.gap, nearest: none, lefts: @state.lefts.seen, rights: @state.rights.seen }
+  Lists { gap: @state.gap, rule: :all_pairs, lefts: @state.lefts.seen, rights: @state.rights.seen }
 }
 
 // Whether an answer is true of the items so far, and stays true whatever else arrives.

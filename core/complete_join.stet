@@ -4,12 +4,23 @@
 import ./gap { Gap, allows }
 import ./items { Answer, Item, Outcome, once_if, stands_for }
 import ./nearness { TieBreak, prefers }
+import ./oldest_first { Lines, can_sort }
+
+// A kind of join, and what decides its ties.
+pub type Rule<L: Owned, R: Owned> =
+  | all_pairs
+  | nearest(TieBreak<R>)
+  | one_to_one(TieBreak<L>, TieBreak<R>)
+
+// Whether the rule says who pairs with whom. A one-to-one join has to put both lists in order.
+pub spec fn Rule.is_usable(self) -> Bool {
+  self is not :one_to_one(left_ties, right_ties) or (can_sort(left_ties) and can_sort(right_ties))
+}
 
 // Two lists of items, and how to join them.
-pub spec data Lists<K: Key, L, R: Owned> {
+pub spec data Lists<K: Key, L: Owned, R: Owned> {
   gap: Gap,
-  // This is none if the join has all pairs.
-  nearest: TieBreak<R>?,
+  rule: Rule<L, R>,
   lefts: List<Item<K, L>>,
   rights: List<Item<K, R>>,
 }
@@ -37,10 +48,15 @@ pub spec fn Lists.has(self, answer: Answer) -> Bool {
 pub spec fn Lists.are_partners(self, left: Int, right: Int) -> Bool {
   if not (0 <= left < @lefts.size and 0 <= right < @rights.size) { return false }
   item = @lefts[left]
-  match @nearest {
-    none => fits(@gap, item, @rights[right])
-    some(ties) => choose(@gap, ties, @rights, item.key, item.time.micros()) == right
+  match @rule {
+    :all_pairs => fits(@gap, item, @rights[right])
+    :nearest(ties) => choose(@gap, ties, @rights, item.key, item.time.micros()) == right
+    :one_to_one(left_ties, right_ties) => @lines(left_ties, right_ties).takes(left, right)
   }
+}
+
+pub spec fn Lists.lines(self, left_ties: TieBreak<L>, right_ties: TieBreak<R>) -> Lines<K, L, R> {
+  Lines { gap: @gap, left_ties, right_ties, lefts: @lefts, rights: @rights }
 }
 
 // The position of the right item that's nearest to a left item with this key and time. It goes

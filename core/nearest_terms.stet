@@ -3,7 +3,12 @@
 part of nearest
 
 pub spec fn Nearest.lists(self) -> Lists<K, L, R> {
-  Lists { gap: @state.gap, nearest: @ties, lefts: @state.lefts.seen, rights: @state.rights.seen }
+  Lists {
+    gap: @state.gap,
+    rule: :nearest(@ties),
+    lefts: @state.lefts.seen,
+    rights: @state.rights.seen,
+  }
 }
 
 // The right item that a left item with this key and time would choose, of all that have arrived.

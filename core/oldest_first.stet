@@ -3,7 +3,7 @@
 
 import ./complete_join { fits, is_order }
 import ./gap { Gap }
-import ./items { Item }
+import ./items { Item, once_if }
 import ./nearness { TieBreak }
 
 // Two lists of items in their order of arrival, and what puts each in order of time.
@@ -21,6 +21,8 @@ pub spec fn Lines.takes(self, left: Int, right: Int) -> Bool {
   opaque
 
   decreases @left_place(left) + @right_place(right)
+
+  claim if result { @can_pair(left, right) }
 
   @can_pair(left, right)
     and not (any other in 0..@lefts.size {
@@ -79,4 +81,40 @@ pub spec fn can_sort<V: Owned>(ties: TieBreak<V>) -> Bool {
 // The same as `goes_before`, but it asks nothing of a comparison that can't sort.
 pub spec fn is_ahead<K, V: Owned>(ties: TieBreak<V>, items: [Item<K, V>], a: Int, b: Int) -> Bool {
   not can_sort(ties) or goes_before(ties, items, a, b)
+}
+
+// An item that goes before another has an earlier place.
+pub proof fn places_follow_order<K, V: Owned>(
+  ties: TieBreak<V>,
+  items: [Item<K, V>],
+  a: Int,
+  b: Int,
+) {
+  require can_sort(ties) and goes_before(ties, items, a, b)
+  claim place(ties, items, a) < place(ties, items, b)
+
+  unfold can_sort(ties)
+  prove not goes_before(ties, items, a, a)
+  prove every c: Int {
+    if goes_before(ties, items, c, a) { goes_before(ties, items, c, b) }
+  }
+
+  unfold place(ties, items, a)
+  unfold place(ties, items, b)
+  counts_more(
+    range_list(0, items.size),
+    a,
+    c => goes_before(ties, items, c, a),
+    c => goes_before(ties, items, c, b),
+  )
+}
+
+proof fn counts_more(ids: [Int], extra: Int, few: fn(Int) -> Bool, many: fn(Int) -> Bool) {
+  require many(extra) and not few(extra) and every id in ids {
+    if few(id) { many(id) }
+  }
+
+  claim ids.count(few) + once_if(ids.has(extra)) <= ids.count(many)
+
+  if ids.size > 0 { counts_more(ids[..ids.size - 1], extra, few, many) }
 }

@@ -12,11 +12,11 @@
 
 part one_to_one_terms, one_to_one_lemmas
 
-import ./complete_join { fits }
+import ./complete_join { Lists, fits }
 import ./gap { Gap, all_time, left_times, right_times }
 import ./items { Answer, Item, Outcome, once_if, stands_for }
 import ./nearness { TieBreak }
-import ./oldest_first { Lines, is_ahead }
+import ./oldest_first { Lines, is_ahead, places_follow_order }
 import ./promise { Promise, has_passed, may_bring }
 import ./shelf { Id, Shelf }
 import ./state { State }
@@ -50,6 +50,7 @@ pub fn OneToOne.new(
   take right_precedes: fn(R, R) -> Bool,
 ) -> OneToOne<K, L, R> {
   claim result.state.is_new(gap) and result.is_on_time() and result.is_settled()
+  claim result.has_given_what_is_certain()
   claim identical(result.left_ties.order.precedes, old left_precedes)
   claim identical(result.right_ties.order.precedes, old right_precedes)
 
@@ -95,12 +96,18 @@ pub fn OneToOne.add_right(edit self, take item: Item<K, R>) {
 pub fn OneToOne.settle(edit self) -> List<Outcome<K, L, R>> {
   claim @state.has_same_input(old @state) and @state.has_delivered(old @state, result)
   claim every outcome in @state.outbox.outcomes { @is_final(outcome) }
-  claim if (old self).is_on_time() { @is_settled() }
+  claim if (old self).is_on_time() { @is_settled() and @has_given_what_is_certain() }
+  claim if (old self).is_on_time() { @is_complete_if_ended() }
 
   @review_all_due()
   outcomes = @state.deliver()
   proof @gives_only_final_outcomes()
-  proof if (old self).is_on_time() { @settles_when_nothing_is_due() }
+  proof if (old self).is_on_time() {
+    @settles_when_nothing_is_due()
+    @gives_what_is_certain()
+    @ends_with_complete_join()
+  }
+
   outcomes
 }
 

@@ -272,3 +272,196 @@ proof fn OneToOne.given_is_final(self, answer: Answer, outcome: Outcome<K, L, R>
     }
   }
 }
+
+// Unless both items are still held, they've been paired exactly if the complete join pairs them.
+// The proof goes through the items in order.
+proof fn OneToOne.agrees_with_complete_join(self, left: Int, right: Int) {
+  require @lists().rule.is_usable() and @can_pair(left, right) and not @are_candidates(left, right)
+  claim @lines().takes(left, right) == (@state.times_paired(left, right) > 0)
+  decreases @lines().left_place(left) + @lines().right_place(right)
+
+  lines = @lines()
+  unfold lines.takes(left, right)
+  unfold @pairs_each_item_once()
+  unfold @pairs_only_heads()
+  if @state.times_paired(left, right) > 0 {
+    prove every other in 0..lines.lefts.size {
+      if lines.left_place(other) < lines.left_place(left) and @can_pair(other, right) {
+        not lines.takes(other, right)
+      }
+    } by {
+      @agrees_with_complete_join(other, right)
+    }
+
+    prove every other in 0..lines.rights.size {
+      if lines.right_place(other) < lines.right_place(right) and @can_pair(left, other) {
+        not lines.takes(left, other)
+      }
+    } by {
+      @agrees_with_complete_join(left, other)
+    }
+  } else {
+    prove @is_decided(left, right) by { unfold @skips_nobody() }
+    prove every other: Int {
+      if @state.times_paired(other, right) > 0
+          and is_ahead(lines.left_ties, lines.lefts, other, left) {
+        lines.left_place(other) < lines.left_place(left) and lines.takes(other, right)
+      }
+    } by {
+      places_follow_order(lines.left_ties, lines.lefts, other, left)
+      @agrees_with_complete_join(other, right)
+    }
+
+    prove every other: Int {
+      if @state.times_paired(left, other) > 0
+          and is_ahead(lines.right_ties, lines.rights, other, right) {
+        lines.right_place(other) < lines.right_place(right) and lines.takes(left, other)
+      }
+    } by {
+      places_follow_order(lines.right_ties, lines.rights, other, right)
+      @agrees_with_complete_join(left, other)
+    }
+  }
+}
+
+proof fn OneToOne.pairs_what_is_certain(self) {
+  require @is_settled() and @lists().rule.is_usable()
+  claim every left: Int {
+    every right: Int {
+      @state.times_paired(left, right)
+        == once_if(@lists().are_partners(left, right) and not @are_candidates(left, right))
+    }
+  }
+
+  claim every left: Int {
+    every right: Int {
+      @state.times_paired(left, right) == once_if(@is_certain(:pair(left, right)))
+    }
+  }
+
+  unfold @pairs_each_item_once()
+  unfold @pairs_only_heads()
+  prove every left: Int {
+    every right: Int {
+      @lists().are_partners(left, right) == @lines().takes(left, right)
+    }
+  }
+
+  prove every left: Int {
+    every right: Int {
+      if @state.times_paired(left, right) > 0 {
+        @can_pair(left, right)
+          and not @are_candidates(left, right)
+          and @state.times_paired(left, right) == 1
+      }
+    }
+  }
+
+  unfold @is_settled()
+  prove every left: Int {
+    every right: Int {
+      if @can_pair(left, right) and not @are_candidates(left, right) {
+        @lines().takes(left, right) == (@state.times_paired(left, right) > 0)
+      }
+    }
+  } by {
+    @agrees_with_complete_join(left, right)
+  }
+}
+
+proof fn OneToOne.gives_what_is_certain(self) {
+  require @is_settled()
+  claim @has_given_what_is_certain()
+
+  if @lists().rule.is_usable() {
+    @pairs_what_is_certain()
+    prove every left: Int {
+      @state.outbox.times(:unmatched_left(left)) == once_if(@is_certain(:unmatched_left(left)))
+    } by {
+      @reports_left_when_certain(left)
+    }
+
+    prove every right: Int {
+      @state.outbox.times(:unmatched_right(right)) == once_if(@is_certain(:unmatched_right(right)))
+    } by {
+      @reports_right_when_certain(right)
+    }
+  }
+}
+
+proof fn OneToOne.reports_left_when_certain(self, left: Int) {
+  require @is_settled() and @lists().rule.is_usable() and Int.min_value() <= left <= Int.max_value()
+  claim @state.outbox.times(:unmatched_left(left)) == once_if(@is_certain(:unmatched_left(left)))
+
+  @pairs_what_is_certain()
+  unfold @state.accounts_for_lefts()
+  if @state.lefts.has_released(left) {
+    prove @lists().has(:unmatched_left(left)) == not @state.is_paired_left(left)
+    @gives_up_only_on_the_hopeless()
+    unfold @gives_up_on_none_too_soon()
+  } else if 0 <= left < @state.lefts.seen.size {
+    prove @left_may_pair(left) by { unfold @is_settled() }
+    prove every right: Int {
+      if @are_candidates(left, right) { not @state.is_paired_right(right) }
+    } by {
+      unfold @pairs_each_item_once()
+    }
+  }
+}
+
+proof fn OneToOne.reports_right_when_certain(self, right: Int) {
+  require @is_settled()
+    and @lists().rule.is_usable()
+    and Int.min_value() <= right <= Int.max_value()
+  claim @state.outbox.times(:unmatched_right(right))
+    == once_if(@is_certain(:unmatched_right(right)))
+
+  @pairs_what_is_certain()
+  unfold @state.accounts_for_rights()
+  if @state.rights.has_released(right) {
+    prove @lists().has(:unmatched_right(right)) == not @state.is_paired_right(right)
+    @gives_up_only_on_the_hopeless()
+    unfold @gives_up_on_none_too_soon()
+  } else if 0 <= right < @state.rights.seen.size {
+    prove @right_may_pair(right) by { unfold @is_settled() }
+    prove every left: Int {
+      if @are_candidates(left, right) { not @state.is_paired_left(left) }
+    } by {
+      unfold @pairs_each_item_once()
+    }
+  }
+}
+
+// Once both streams have ended, no item has a reason to be held.
+proof fn OneToOne.ends_with_complete_join(self) {
+  require @is_settled()
+  claim @is_complete_if_ended()
+
+  if @state.has_ended() {
+    unfold @is_settled()
+    prove every left: Int {
+      every right: Int { not @are_candidates(left, right) }
+    }
+
+    prove every id, _ in @state.lefts.held { not @left_may_pair(id) }
+    prove every id, _ in @state.rights.held { not @right_may_pair(id) }
+    prove @held_count() == 0
+    if @lists().rule.is_usable() {
+      @pairs_what_is_certain()
+      prove every left: Int {
+        @state.outbox.times(:unmatched_left(left)) == once_if(@lists().has(:unmatched_left(left)))
+      } by {
+        unfold @state.accounts_for_lefts()
+      }
+
+      prove every right: Int {
+        @state.outbox.times(:unmatched_right(right))
+          == once_if(@lists().has(:unmatched_right(right)))
+      } by {
+        unfold @state.accounts_for_rights()
+      }
+
+      prove every answer: Answer { @state.outbox.times(answer) == once_if(@lists().has(answer)) }
+    }
+  }
+}

@@ -2,13 +2,48 @@
 
 part of one_to_one
 
-pub spec fn OneToOne.lines(self) -> Lines<K, L, R> {
-  Lines {
+pub spec fn OneToOne.lists(self) -> Lists<K, L, R> {
+  Lists {
     gap: @state.gap,
-    left_ties: @left_ties.order,
-    right_ties: @right_ties.order,
+    rule: :one_to_one(@left_ties.order, @right_ties.order),
     lefts: @state.lefts.seen,
     rights: @state.rights.seen,
+  }
+}
+
+spec fn OneToOne.lines(self) -> Lines<K, L, R> {
+  @lists().lines(@left_ties.order, @right_ties.order)
+}
+
+// Whether each answer that's certain has been given once, and no other has been given.
+pub spec fn OneToOne.has_given_what_is_certain(self) -> Bool {
+  not @lists().rule.is_usable()
+    or every answer: Answer { @state.outbox.times(answer) == once_if(@is_certain(answer)) }
+}
+
+// Whether the join of the lists so far has this answer, and the ticket's time for it has come.
+spec fn OneToOne.is_certain(self, answer: Answer) -> Bool {
+  @lists().has(answer) and match answer {
+    :pair(left, right) => @is_past(left, right)
+    :unmatched_left(left) => not @state.left_has_chance(@state.lefts.seen[left])
+      and every right: Int {
+        if @can_pair(left, right) { @state.is_paired_right(right) }
+      }
+    :unmatched_right(right) => not @state.right_has_chance(@state.rights.seen[right])
+      and every left: Int {
+        if @can_pair(left, right) { @state.is_paired_left(left) }
+      }
+  }
+}
+
+// Whether, once both streams have ended, nothing is held and the answers are the complete join.
+pub spec fn OneToOne.is_complete_if_ended(self) -> Bool {
+  if @state.has_ended() {
+    @held_count() == 0
+      and (not @lists().rule.is_usable()
+        or @lists().is_joined_by(@state.outbox.outcomes, @state.outbox.answers))
+  } else {
+    true
   }
 }
 
