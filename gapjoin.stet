@@ -291,7 +291,9 @@ pub fn Join.finish(edit self) -> List<Outcome<K, L, R>> {
   claim if @lists().rule.is_usable() { @lists().is_joined_by(@returned(), @answers()) }
   claim if @kind is :one_to_one(_) { @held_left() == 0 and @held_right() == 0 }
 
-  @end_left() + @end_right()
+  outcomes = @end_left() + @end_right()
+  proof @has_joined_its_lists()
+  outcomes
 }
 
 // The strongest promise that the left stream has made.
@@ -373,5 +375,16 @@ spec fn Join.are_final(self, outcomes: [Outcome<K, L, R>]) -> Bool {
       :nearest(join) => join.is_final(outcome)
       :one_to_one(join) => join.is_final(outcome)
     }
+  }
+}
+
+proof fn Join.has_joined_its_lists(self) {
+  require @state().has_ended()
+  claim if @lists().rule.is_usable() { @lists().is_joined_by(@returned(), @answers()) }
+
+  match @kind {
+    :all_pairs(join) => join.lists().has_same_join(@lists(), @returned(), @answers())
+    :nearest(join) => join.lists().has_same_join(@lists(), @returned(), @answers())
+    :one_to_one(join) => join.lists().has_same_join(@lists(), @returned(), @answers())
   }
 }

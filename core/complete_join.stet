@@ -34,6 +34,17 @@ pub spec fn Lists.is_joined_by(self, outcomes: [Outcome<K, L, R>], answers: [Ans
     and every answer: Answer { answers.count_of(answer) == once_if(@has(answer)) }
 }
 
+// The prover has to be told this where the lists could be those of any kind of join.
+pub proof fn Lists.has_same_join(
+  self,
+  other: Lists<K, L, R>,
+  outcomes: [Outcome<K, L, R>],
+  answers: [Answer],
+) {
+  require identical(self, other)
+  claim @is_joined_by(outcomes, answers) == other.is_joined_by(outcomes, answers)
+}
+
 // Whether the join of the lists has this answer.
 pub spec fn Lists.has(self, answer: Answer) -> Bool {
   match answer {

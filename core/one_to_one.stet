@@ -328,9 +328,7 @@ fn OneToOne.give_up_left(edit self, id: Id) {
 }
 
 fn OneToOne.give_up_right(edit self, id: Id) {
-  proved require @state.rights.held.has(id)
-  proved require not @state.right_has_chance(@state.rights.seen[id])
-    and not @right_has_candidate(id)
+  proved require @state.rights.held.has(id) and not @right_may_pair(id)
   claim @only_changed_key(old self, old @state.rights.seen[id].key)
   claim @held_count() < (old self).held_count()
 
