@@ -117,10 +117,13 @@ fn OneToOne.review_all_due(edit self) {
   claim @state.rights.has_nothing_due(@state.left_promise)
   claim if (old self).is_on_time() { @is_on_time() }
 
-  loop {
+  // Each review leaves fewer items due. The loops in this file have a bound, and not a `decreases`,
+  // so that a user's release can see that they end without proving the claims again.
+  count = @held_count()
+  for done in 0..count {
     invariant @state.has_same_input(old @state)
     invariant if (old self).is_on_time() { @is_on_time() }
-    decreases (@held_count(), @due_count())
+    invariant @due_count() <= count - done
 
     if @state.lefts.next_due(@state.right_promise) is some(id) {
       @review_left(id)
@@ -135,7 +138,7 @@ fn OneToOne.review_all_due(edit self) {
 // Reports a left item if it's unmatched, and otherwise gives it its usual deadline.
 fn OneToOne.review_left(edit self, id: Id) {
   proved require @state.lefts.held.get(id) is some(entry) and entry.is_due(@state.right_promise)
-  claim @state.has_same_input(old @state) and @work() < (old self).work()
+  claim @state.has_same_input(old @state) and @due_count() < (old self).due_count()
   claim if (old self).is_on_time() { @is_on_time() }
 
   key = copy @state.lefts.item(id).key
@@ -144,10 +147,13 @@ fn OneToOne.review_left(edit self, id: Id) {
     @give_up_left(id)
   } else {
     @state.set_left_deadline(id, if has_passed(@state.right_promise, last) { none } else { last })
+    proof @left_ties.agrees_after_release(old @state.lefts, none, @state.lefts)
     prove @state.lefts.due_count(@state.right_promise)
       < (old @state).lefts.due_count(@state.right_promise)
-    prove @work() < (old self).work()
-    proof @left_ties.agrees_after_release(old @state.lefts, none, @state.lefts)
+    prove @state.left_has_chance(@state.lefts.seen[id])
+      or @state.left_has_partner(@state.lefts.seen[id])
+    prove @lefts_have_deadlines() by { unfold (old self).lefts_have_deadlines() }
+    prove @rights_have_deadlines() by { unfold (old self).rights_have_deadlines() }
   }
 
   @answer_heads(key)
@@ -156,7 +162,7 @@ fn OneToOne.review_left(edit self, id: Id) {
 
 fn OneToOne.review_right(edit self, id: Id) {
   proved require @state.rights.held.get(id) is some(entry) and entry.is_due(@state.left_promise)
-  claim @state.has_same_input(old @state) and @work() < (old self).work()
+  claim @state.has_same_input(old @state) and @due_count() < (old self).due_count()
   claim if (old self).is_on_time() { @is_on_time() }
 
   key = copy @state.rights.item(id).key
@@ -165,10 +171,13 @@ fn OneToOne.review_right(edit self, id: Id) {
     @give_up_right(id)
   } else {
     @state.set_right_deadline(id, if has_passed(@state.left_promise, last) { none } else { last })
+    proof @right_ties.agrees_after_release(old @state.rights, none, @state.rights)
     prove @state.rights.due_count(@state.left_promise)
       < (old @state).rights.due_count(@state.left_promise)
-    prove @work() < (old self).work()
-    proof @right_ties.agrees_after_release(old @state.rights, none, @state.rights)
+    prove @state.right_has_chance(@state.rights.seen[id])
+      or @state.right_has_partner(@state.rights.seen[id])
+    prove @rights_have_deadlines() by { unfold (old self).rights_have_deadlines() }
+    prove @lefts_have_deadlines() by { unfold (old self).lefts_have_deadlines() }
   }
 
   @answer_heads(key)
@@ -177,12 +186,14 @@ fn OneToOne.review_right(edit self, id: Id) {
 
 // Answers a key's earliest items, until the next answer isn't certain.
 fn OneToOne.answer_heads(edit self, key: K) {
-  claim @only_changed_key(old self, key) and @work() <= (old self).work()
+  claim @only_changed_key(old self, key) and @due_count() <= (old self).due_count()
   claim @key_is_on_time(key)
 
-  loop {
-    invariant @only_changed_key(old self, key) and @work() <= (old self).work()
-    decreases @held_count()
+  // Each answer releases an item.
+  count = @held_count()
+  for done in 0..count + 1 {
+    invariant @only_changed_key(old self, key) and @due_count() <= (old self).due_count()
+    invariant @held_count() <= count - done
 
     if not @answer_head(key) { return }
   }
@@ -190,7 +201,7 @@ fn OneToOne.answer_heads(edit self, key: K) {
 
 // Gives one answer about a key's earliest items, or returns false if none is certain.
 fn OneToOne.answer_head(edit self, key: K) -> Bool {
-  claim @only_changed_key(old self, key) and @work() <= (old self).work()
+  claim @only_changed_key(old self, key) and @due_count() <= (old self).due_count()
   claim if result { @held_count() < (old self).held_count() } else { @key_is_on_time(key) }
 
   left_head = @state.lefts.first_in(key, all_time)
@@ -215,18 +226,24 @@ fn OneToOne.pair_if_certain(edit self, left: Id, right: Id) -> Bool {
 
   spec key = (old @state).lefts.seen[left].key
 
-  claim @only_changed_key(old self, key) and @work() <= (old self).work()
+  claim @only_changed_key(old self, key) and @due_count() <= (old self).due_count()
   claim if result { @held_count() < (old self).held_count() } else { @key_is_on_time(key) }
 
   left_time = @state.lefts.item(left).time
   right_time = @state.rights.item(right).time
   if not has_passed(@state.right_promise, right_time.micros()) {
     @state.set_left_deadline(left, right_time.micros())
+    prove @state.lefts.seen[left].key == key
+    prove differs_only_for(@state.lefts, old @state.lefts, key)
+    prove @due_count() <= (old self).due_count()
     proof @left_ties.agrees_after_release(old @state.lefts, none, @state.lefts)
     proof @is_on_time_if_heads_are(key, left, right)
     false
   } else if not has_passed(@state.left_promise, left_time.micros()) {
     @state.set_right_deadline(right, left_time.micros())
+    prove @state.rights.seen[right].key == key
+    prove differs_only_for(@state.rights, old @state.rights, key)
+    prove @due_count() <= (old self).due_count()
     proof @right_ties.agrees_after_release(old @state.rights, none, @state.rights)
     proof @is_on_time_if_heads_are(key, left, right)
     false
@@ -240,7 +257,7 @@ fn OneToOne.pair_if_certain(edit self, left: Id, right: Id) -> Bool {
 fn OneToOne.pair_heads(edit self, left_head: Id, right_head: Id) {
   proved require @are_heads(left_head, right_head) and @is_past(left_head, right_head)
   claim @only_changed_key(old self, old @state.lefts.seen[left_head].key)
-  claim @held_count() < (old self).held_count()
+  claim @held_count() < (old self).held_count() and @due_count() <= (old self).due_count()
 
   left = @left_ties.take_first(@state.lefts, left_head)
   right = @right_ties.take_first(@state.rights, right_head)
@@ -292,6 +309,8 @@ fn OneToOne.pair_heads(edit self, left_head: Id, right_head: Id) {
   prove @skips_nobody() by { unfold (old self).skips_nobody() }
 }
 
+fn OneToOne.held_count(self) -> Int { @state.lefts.held.size + @state.rights.held.size }
+
 fn OneToOne.are_within_gap(self, left: Id, right: Id) -> Bool {
   proved require @state.lefts.held.has(left) and @state.rights.held.has(right)
 
@@ -321,6 +340,8 @@ fn OneToOne.give_up_left(edit self, id: Id) {
   proved require @state.lefts.held.has(id) and not @left_may_pair(id)
   claim @only_changed_key(old self, old @state.lefts.seen[id].key)
   claim @held_count() < (old self).held_count()
+  claim @due_count()
+    == (old self).due_count() - once_if((old @state).lefts.held[id].is_due(@state.right_promise))
 
   @left_ties.forget(@state.lefts, id)
   @state.release_left(id)
@@ -331,6 +352,8 @@ fn OneToOne.give_up_right(edit self, id: Id) {
   proved require @state.rights.held.has(id) and not @right_may_pair(id)
   claim @only_changed_key(old self, old @state.rights.seen[id].key)
   claim @held_count() < (old self).held_count()
+  claim @due_count()
+    == (old self).due_count() - once_if((old @state).rights.held[id].is_due(@state.left_promise))
 
   @right_ties.forget(@state.rights, id)
   @state.release_right(id)

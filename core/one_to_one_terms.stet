@@ -296,8 +296,3 @@ spec fn differs_only_for<K: Key + Ordered + Copy + Owned, V: Owned>(
 spec fn OneToOne.due_count(self) -> Int {
   @state.lefts.due_count(@state.right_promise) + @state.rights.due_count(@state.left_promise)
 }
-
-spec fn OneToOne.held_count(self) -> Int { @state.lefts.held.size + @state.rights.held.size }
-
-// Each review releases an item, or else leaves one less due.
-spec fn OneToOne.work(self) -> (Int, Int) { (@held_count(), @due_count()) }

@@ -2,7 +2,7 @@
 
 import sorted { SortedMap }
 import ./gap { Micros, Span }
-import ./items { Item }
+import ./items { Item, once_if }
 import ./promise { Promise, has_passed, may_bring }
 
 // Items are numbered as they arrive, which tells apart those with the same key and time.
@@ -68,6 +68,9 @@ internal fn Shelf.remove(edit self, id: Id) -> Held<K, V> {
   claim identical(result, (old @held)[id]) and not @held.has(id)
   claim @differs_only_at(old self, id) and identical(@seen, old @seen)
   claim @held.size == old @held.size - 1
+  claim every other: Promise {
+    @due_count(other) == (old self).due_count(other) - once_if(result.is_due(other))
+  }
 
   entry = @held.swap_remove(id) else never
   _ = @by_key.remove((entry.item.key, entry.item.time.micros(), id))
@@ -84,6 +87,7 @@ internal fn Shelf.mark_matched<K: Key + Ordered + Copy + Owned, V: Copy + Owned>
   claim identical(@held.get(id), some(Held { ..(old @held)[id], is_matched: true }))
   claim @differs_only_at(old self, id) and identical(@seen, old @seen)
   claim identical(result, @seen[id]) and @held.size == old @held.size
+  claim every other: Promise { @due_count(other) == (old self).due_count(other) }
 
   edit entry = @held[id]
   entry.is_matched = true
@@ -95,6 +99,10 @@ internal fn Shelf.set_deadline(edit self, id: Id, deadline: Micros?) {
   claim identical(@held.get(id), some(Held { ..(old @held)[id], deadline }))
   claim @held.size == old @held.size
   claim @differs_only_at(old self, id) and identical(@seen, old @seen)
+  claim every other: Promise {
+    @due_count(other) - once_if(@held[id].is_due(other))
+      == (old self).due_count(other) - once_if((old @held)[id].is_due(other))
+  }
 
   previous = replace(edit @held[id].deadline, deadline)
   if previous == deadline { return }

@@ -58,6 +58,9 @@ internal fn State.set_left_deadline(edit self, id: Id, deadline: Micros?) {
   claim @has_same_input(old self) and @lefts.differs_only_at(old @lefts, id)
   claim @lefts.held.get(id) is some(entry) and entry.deadline == deadline
   claim @lefts.held.size == old @lefts.held.size
+  claim @lefts.due_count(@right_promise) - once_if(@lefts.held[id].is_due(@right_promise))
+    == (old @lefts).due_count(@right_promise)
+      - once_if((old @lefts).held[id].is_due(@right_promise))
 
   @lefts.set_deadline(id, deadline)
 }
@@ -67,6 +70,9 @@ internal fn State.set_right_deadline(edit self, id: Id, deadline: Micros?) {
   claim @has_same_input(old self) and @rights.differs_only_at(old @rights, id)
   claim @rights.held.get(id) is some(entry) and entry.deadline == deadline
   claim @rights.held.size == old @rights.held.size
+  claim @rights.due_count(@left_promise) - once_if(@rights.held[id].is_due(@left_promise))
+    == (old @rights).due_count(@left_promise)
+      - once_if((old @rights).held[id].is_due(@left_promise))
 
   @rights.set_deadline(id, deadline)
 }
