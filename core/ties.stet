@@ -71,8 +71,21 @@ fn Ties.sorted_queue(self, shelf: Shelf<K, V>, key: K, time: Moment) -> List<Id>
 
   // The values are copied so that a comparison needs no lookups.
   var tied = ids.map(id => (id, copy shelf.item(id).value))
+  prove tied.size == ids.size and every i in 0..ids.size { tied[i].0 == ids[i] }
   tied.sort_with((a, b) => goes_first(@order, b, a))
-  tied.map(entry => entry.0)
+  prove every entry in tied {
+    is_held_at(shelf, entry.0, key, time.micros()) and identical(entry.1, shelf.seen[entry.0].value)
+  }
+
+  prove every i in 0..tied.size {
+    every j in 0..i { tied[i].0 != tied[j].0 }
+  }
+
+  prove if can_sort(@order) { tied.sorted((a, b) => goes_first(@order, b, a)) }
+  queue = tied.map(entry => entry.0)
+  prove queue.size == tied.size and every i in 0..queue.size { queue[i] == tied[i].0 }
+  prove every id in ids { queue.has(id) }
+  queue
 }
 
 // If the comparison prefers neither value, the first to arrive goes first.
