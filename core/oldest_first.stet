@@ -1,5 +1,4 @@
-// Who pairs with whom in a one-to-one join of two complete lists. It's written from the ticket, and
-// none of it is compiled.
+// Who pairs with whom in a one-to-one join of two complete lists. None of this is compiled.
 
 import ./complete_join { fits, is_order }
 import ./gap { Gap }

@@ -21,8 +21,8 @@ proof fn OneToOne.keeps_key_on_time(self, was: OneToOne<K, L, R>, changed: K, ke
   claim @key_is_on_time(key)
 
   unfold was.key_is_on_time(key)
-  lets_key_be(@state.lefts, was.state.lefts, changed, key)
-  lets_key_be(@state.rights, was.state.rights, changed, key)
+  leaves_key_alone(@state.lefts, was.state.lefts, changed, key)
+  leaves_key_alone(@state.rights, was.state.rights, changed, key)
   prove every left: Int {
     every right: Int {
       if was.are_candidates(left, right) and was.state.lefts.seen[left].key == key {
@@ -55,7 +55,7 @@ proof fn OneToOne.keeps_key_on_time(self, was: OneToOne<K, L, R>, changed: K, ke
   }
 }
 
-proof fn lets_key_be<K: Key + Ordered + Copy + Owned, V: Owned>(
+proof fn leaves_key_alone<K: Key + Ordered + Copy + Owned, V: Owned>(
   shelf: Shelf<K, V>,
   was: Shelf<K, V>,
   changed: K,

@@ -21,7 +21,7 @@ pub spec fn OneToOne.has_given_what_is_certain(self) -> Bool {
     or every answer: Answer { @state.outbox.times(answer) == once_if(@is_certain(answer)) }
 }
 
-// Whether the join of the lists so far has this answer, and the ticket's time for it has come.
+// Whether the join of the lists so far has this answer, and nothing that's to come can change it.
 spec fn OneToOne.is_certain(self, answer: Answer) -> Bool {
   @lists().has(answer) and match answer {
     :pair(left, right) => @is_past(left, right)
@@ -38,13 +38,10 @@ spec fn OneToOne.is_certain(self, answer: Answer) -> Bool {
 
 // Whether, once both streams have ended, nothing is held and the answers are the complete join.
 pub spec fn OneToOne.is_complete_if_ended(self) -> Bool {
-  if @state.has_ended() {
-    @held_count() == 0
+  not @state.has_ended()
+    or (@held_count() == 0
       and (not @lists().rule.is_usable()
-        or @lists().is_joined_by(@state.outbox.outcomes, @state.outbox.answers))
-  } else {
-    true
-  }
+        or @lists().is_joined_by(@state.outbox.outcomes, @state.outbox.answers)))
 }
 
 // Whether no item is in two pairs, or is held once it's been in one.
