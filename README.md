@@ -38,6 +38,19 @@ fn main() {
 
 demo/main.stet is a longer example, which works out its promises from feeds that are a little out of order.
 
+## Which kind of join
+| Choose | When | For example |
+|-|-|-|
+| `all_pairs` | You want every match, or a key only ever has one item on each side. A pair comes as soon as its second item does. | Orders and payments, by order number |
+| `nearest` | Each left item needs its closest right item, and several may share one. | Trades, each with the latest quote |
+| `one_to_one` | A partner is used up, and a key can have several items at once. | Orders and payments by customer, or requests and replies by connection |
+
+A one-to-one join goes through the left items in order of time. Each takes the first right item that has its key, is within the gap and hasn't been taken, even if a later one is nearer. No other one-to-one matching within the gap has more pairs. Before you choose it:
+- **It needs promises from both streams before it gives a pair.** The left stream's promise has to be later than the left item's time, and the right stream's later than the right item's. It doesn't wait for the gap to run out.
+- **An order that's never paid can take the payment meant for that customer's next one,** if that payment is within its gap. The next order is then unmatched, or takes a later payment in its turn. Keep the gap tight, and if a payment names its order, make that the key.
+
+It reports an item as unmatched once the other stream's promise has passed its whole gap, and each item that could have been its partner has been reported in a pair.
+
 ## Calls
 A `Join<K, L, R>` has keys of type K, left values of type L and right values of type R. A key can be an Int, a Text, a tuple, or a record that says `is Ordered`. Times are Moments.
 
@@ -46,6 +59,8 @@ A `Join<K, L, R>` has keys of type K, left values of type L and right values of 
 | `Join.all_pairs(gap)` | Pairs each left item with every right item that has its key and is within the gap. |
 | `Join.nearest(gap)` | Pairs each left item with only the nearest of those. A tie goes to the earlier one, and then to the lesser value, so R has to be Ordered and hold no floats. |
 | `Join.nearest_by(gap, precedes)` | The same for any R. Your function compares two values whose times tie. If it prefers neither, the first to arrive wins, so compare something unique. |
+| `Join.one_to_one(gap)` | Gives each item at most one partner, oldest first. On either side the lesser value goes first in a tie, so L and R have to be Ordered and hold no floats. |
+| `Join.one_to_one_by(gap, left_precedes, right_precedes)` | The same for any L and R, with a function for each side that a sort could use. If it prefers neither of two values, the first to arrive goes first. |
 | `add_left(key, time, value)`, `add_right(…)` | Adds an item. It fails with `Late`, and changes nothing, if the item breaks its stream's promise. |
 | `promise_left(time)`, `promise_right(time)` | Promises that the stream will bring nothing older than this, for any key. An item at exactly this time may still come. A weaker promise than before does nothing. |
 | `end_left()`, `end_right()`, `finish()` | Ends one stream, or both. |
@@ -54,38 +69,42 @@ A `Join<K, L, R>` has keys of type K, left values of type L and right values of 
 
 Each call that adds, promises or ends returns a list of final answers, and each item in them has its `key`, `time` and `value`. In a nearest join, several left items may choose the same right item, and a right item that none chooses is unmatched.
 
-`<` can't order a NaN, or 0.0 and -0.0, so `nearest` with a float in R doesn't compile: Stet says that it "needs a key", which here means the right value. Give `nearest_by` a function that compares an id, or `a.price.ordered_bits() < b.price.ordered_bits()`, which puts a NaN last.
+`<` can't order a NaN, or 0.0 and -0.0, so `nearest` with a float in R doesn't compile, and nor does `one_to_one` with one in L or R. Stet says that it "needs a key", which here means the value. Give `nearest_by` or `one_to_one_by` a function that compares an id, or `a.price.ordered_bits() < b.price.ordered_bits()`, which puts a NaN last.
 
 A gap limits the right item's time minus the left one's, and includes both limits. Write `Gap.within(5s)`, `Gap.right_after(5s)`, `Gap.right_before(5s)` or `Gap { least: -1s, most: 10m }`.
 
 **Keep making promises, even while a stream is quiet.** The join never reads a clock, so it holds its items until a promise lets them go, however many there are. Its state is only in memory.
 
-The work for each item or answer is a few searches of sorted indexes. A million items on each side took from 1 to 8 seconds on one core, in the loads of test/load.stet.
+The work for each item or answer is a few searches of sorted indexes, and a one-to-one join sorts the items that tie. A million items on each side took from 1 to 10 seconds on one core, in the loads of test/load.stet.
 
 ## What's proved
-These hold for any sequence of calls, in both kinds of join. They're about every item that was ever added, including those that have been discarded, and an item that's added twice counts as two.
-- **Once both streams have ended, the answers that the calls have returned are exactly those of a join of the complete lists,** each of them once. core/complete_join.stet defines that join, and `run_and_finish` in proved.stet states this in terms of only what a caller passes in and gets back.
+These hold for any sequence of calls, in all three kinds of join. They're about every item that was ever added, including those that have been discarded, and an item that's added twice counts as two.
+- **Once both streams have ended, the answers that the calls have returned are exactly those of a join of the complete lists,** each of them once. core/complete_join.stet defines that join, with core/oldest_first.stet, and `run_and_finish` in proved.stet states this in terms of only what a caller passes in and gets back.
 - Every item in an answer was added, and is unchanged. An item that's no longer held has been in a pair, or has been reported unmatched once, and never both.
+- In a one-to-one join, no item is ever in two answers, and each is in exactly one once both streams have ended. An item is held until its answer comes, and no longer.
 - Two items are paired only if they have the same key and are within the gap. The three named kinds of gap have the limits that they say.
-- No answer comes too soon. A nearest partner is as near as any right item that has arrived, and beats any that still could, with a tie going to the earlier. An item is reported unmatched only if no partner has arrived and none still can, or for a right item in a nearest join, if each left item that it could serve has another that's at least as near.
-- Each answer comes from the call that makes it certain, and an item is held exactly as long as it can matter. For this, a stream may still bring any time that its promise allows, even one outside the range of a Moment, and any value, so a nearest partner waits while another item could tie with it.
+- No answer comes too soon. A nearest partner is as near as any right item that has arrived, and beats any that still could, with a tie going to the earlier. A one-to-one pair isn't given until each stream's promise has passed its own item. An item is reported unmatched only if no partner has arrived and none still can, with two exceptions. In a nearest join, a right item is unmatched if each left item that it could serve has another that's at least as near. In a one-to-one join, an item is unmatched if no partner can still arrive, and each that did has been paired with another.
+- Each answer comes from the call that makes it certain, and an item is held exactly as long as it can matter. For this, a stream may still bring any time that its promise allows, even one outside the range of a Moment, and any value, so a nearest partner waits while another item could tie with it. For a one-to-one join, "certain" means the times given under "Which kind of join".
 - An item is refused exactly when it breaks its stream's promise, and a refusal changes nothing. Promising and ending never change which items count as added.
 - If your comparison is an order, no right item with the same time as a nearest partner has a better value. If it also prefers one of any two different values, a left item gets the same partner in whatever order the right items arrived. `nearest` uses `<`, which is proved to do both for Ints, Texts and a record of the two.
+- `one_to_one` uses `<` on both sides, which for the same types is proved to be an order that a sort could use, and to leave no tie to the order of arrival.
 - Every loop ends, and no lookup or calculation in the package fails, until a stream has brought 2^56 items.
 
 ### Where the proofs stop
-- They're checked for the types in proved.stet, the demo and the load test, whose keys are Ints, Texts, one tuple and one record. For the types in proved.stet, they cover any comparison that returns. `run_and_finish`, and what's said above to follow from your comparison being an order, are only checked for Text keys and Int right values.
+- They're checked for the types in proved.stet, the demo and the load test, whose keys are Ints, Texts, one tuple and one record. For the types in proved.stet, they cover any comparison that returns. `run_and_finish`, and what's said above to follow from a nearest join's comparison being an order, are only checked for Text keys and Int right values.
+- For `one_to_one_by`, that the answers are those of the complete lists is only proved if both comparisons are orders that a sort could use. The rest holds for any.
 - The claim on `finish` is about the lists in the order that their items arrived. That order can only affect a tie, as the point on comparisons says. Two runs in different orders are only compared as a whole by tests.
 - They rely on the claims of the standard library and of `sorted`. They don't cover a panic in those or in your comparison, or running out of memory.
 
 ## What's only tested
-- That `nearest` refuses floats, and that `ordered_bits()` decides their ties.
+- That `nearest` and `one_to_one` refuse floats, and that `ordered_bits()` decides their ties.
+- That no other one-to-one matching has more pairs.
 - What a `Late` holds and says, and the numbers that `held_left` and `held_right` return.
 - Speed and memory, by test/load.stet, which checks how many items are held and only prints its times.
 
-The tests also compare the answers and the numbers of held items, after every call, with a slow model that shares nothing with the code or the claims. It tries each item that could still arrive, and covers `all_pairs`, `nearest` and `nearest_by`.
+The tests also compare the answers and the numbers of held items, after every call, with a slow model that shares nothing with the code or the claims. It tries each item that could still arrive, and covers all five ways to make a join.
 
 ## What's checked at run time
 A gap whose least is above its most, or a named gap with a negative limit, panics when it's made.
 
-`stet add` says that the package has 1 call of `panic` and 5 unproved guards. The panic is in `sorted`. One guard is the count of 2^56 items. The other four are lookups of held items, which are proved here for the types above and still checked in your program, so that your release doesn't have to repeat the proofs.
+`stet add` says that the package has 1 call of `panic` and 6 unproved guards. The panic is in `sorted`. One guard is the count of 2^56 items. The other five are lookups of held items, which are proved here for the types above and still checked in your program, so that your release doesn't have to repeat the proofs.
