@@ -92,14 +92,10 @@ pub proof fn places_follow_order<K, V: Owned>(
   require can_sort(ties) and goes_before(ties, items, a, b)
   claim place(ties, items, a) < place(ties, items, b)
 
-  unfold can_sort(ties)
-  prove not goes_before(ties, items, a, a)
   prove every c: Int {
     if goes_before(ties, items, c, a) { goes_before(ties, items, c, b) }
   }
 
-  unfold place(ties, items, a)
-  unfold place(ties, items, b)
   counts_more(
     range_list(0, items.size),
     a,

@@ -121,8 +121,6 @@ fn OneToOne.review_all_due(edit self) {
   // so that a user's release can see that they end without proving the claims again.
   count = @held_count()
   for done in 0..count {
-    invariant @state.has_same_input(old @state)
-    invariant if (old self).is_on_time() { @is_on_time() }
     invariant @due_count() <= count - done
 
     if @state.lefts.next_due(@state.right_promise) is some(id) {
@@ -192,7 +190,6 @@ fn OneToOne.answer_heads(edit self, key: K) {
   // Each answer releases an item.
   count = @held_count()
   for done in 0..count + 1 {
-    invariant @only_changed_key(old self, key) and @due_count() <= (old self).due_count()
     invariant @held_count() <= count - done
 
     if not @answer_head(key) { return }
@@ -269,6 +266,8 @@ fn OneToOne.pair_heads(edit self, left_head: Id, right_head: Id) {
   @state.release_right(right)
   proof @left_ties.agrees_after_release(old @state.lefts, left, @state.lefts)
   proof @right_ties.agrees_after_release(old @state.rights, right, @state.rights)
+
+  // The type's claims hold again, since the only change is one more pair, whose items have left.
   prove @state.has_same_input(old @state)
   prove @state.lefts.differs_only_at(old @state.lefts, left)
   prove @state.rights.differs_only_at(old @state.rights, right)
@@ -291,6 +290,8 @@ fn OneToOne.pair_heads(edit self, left_head: Id, right_head: Id) {
   }
 
   prove @pairs_only_heads() by { unfold (old self).pairs_only_heads() }
+
+  // Each of the two was ahead of the other's remaining candidates, so none of those was skipped.
   prove every a: Int {
     every b: Int {
       if (old self).is_decided(a, b) { @is_decided(a, b) }

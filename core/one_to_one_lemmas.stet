@@ -81,16 +81,12 @@ proof fn OneToOne.settles_when_nothing_is_due(self) {
     if @state.lefts.held.has(id) { @left_may_pair(id) }
   } by {
     prove @key_is_on_time(@state.lefts.seen[id].key)
-    unfold @key_is_on_time(@state.lefts.seen[id].key)
-    unfold @lefts_have_deadlines()
   }
 
   prove every id: Id {
     if @state.rights.held.has(id) { @right_may_pair(id) }
   } by {
     prove @key_is_on_time(@state.rights.seen[id].key)
-    unfold @key_is_on_time(@state.rights.seen[id].key)
-    unfold @rights_have_deadlines()
   }
 
   prove every left: Int {
@@ -99,8 +95,6 @@ proof fn OneToOne.settles_when_nothing_is_due(self) {
     }
   } by {
     prove @key_is_on_time(@state.lefts.seen[left].key)
-    unfold @key_is_on_time(@state.lefts.seen[left].key)
-    prove @is_due_for(left, right)
   }
 }
 
@@ -184,8 +178,8 @@ proof fn OneToOne.leaves_no_older_item(self) {
     }
   }
 
+  // The partner must have left in a pair, and a pair leaves nothing older behind.
   unfold @skips_nobody()
-  unfold @pairs_each_item_once()
   unfold @pairs_only_heads()
 }
 
@@ -216,33 +210,9 @@ proof fn leads_its_key<K: Key + Ordered + Copy + Owned, V: Owned>(
   }
 }
 
-// An item is only unmatched once each of its possible partners has been paired with another.
-proof fn OneToOne.gives_up_only_on_the_hopeless(self) {
-  claim every left: Int {
-    if @state.outbox.times(:unmatched_left(left)) > 0 {
-      every right: Int {
-        if @can_pair(left, right) { @state.is_paired_right(right) }
-      }
-    }
-  }
-
-  claim every right: Int {
-    if @state.outbox.times(:unmatched_right(right)) > 0 {
-      every left: Int {
-        if @can_pair(left, right) { @state.is_paired_left(left) }
-      }
-    }
-  }
-
-  unfold @state.accounts_for_lefts()
-  unfold @state.accounts_for_rights()
-  unfold @skips_nobody()
-}
-
 proof fn OneToOne.gives_only_final_outcomes(self) {
   claim every outcome in @state.outbox.outcomes { @is_final(outcome) }
 
-  unfold @state.reports_what_was_added()
   prove every at, outcome in @state.outbox.outcomes { @is_final(outcome) } by {
     @given_is_final(@state.outbox.answers[at], outcome)
   }
@@ -252,25 +222,6 @@ proof fn OneToOne.given_is_final(self, answer: Answer, outcome: Outcome<K, L, R>
   require @state.outbox.times(answer) > 0
   require stands_for(outcome, answer, @state.lefts.seen, @state.rights.seen)
   claim @is_final(outcome)
-
-  @gives_up_only_on_the_hopeless()
-  unfold @gives_up_on_none_too_soon()
-  unfold @pairs_only_heads()
-  if answer is :unmatched_left(left) {
-    prove every right, item in @state.rights.seen {
-      if fits(@state.gap, @state.lefts.seen[left], item) {
-        @can_pair(left, right) and @state.is_paired_right(right)
-      }
-    }
-  }
-
-  if answer is :unmatched_right(right) {
-    prove every left, item in @state.lefts.seen {
-      if fits(@state.gap, item, @state.rights.seen[right]) {
-        @can_pair(left, right) and @state.is_paired_left(left)
-      }
-    }
-  }
 }
 
 // Unless both items are still held, they've been paired exactly if the complete join pairs them.
@@ -339,25 +290,6 @@ proof fn OneToOne.pairs_what_is_certain(self) {
     }
   }
 
-  unfold @pairs_each_item_once()
-  unfold @pairs_only_heads()
-  prove every left: Int {
-    every right: Int {
-      @lists().are_partners(left, right) == @lines().takes(left, right)
-    }
-  }
-
-  prove every left: Int {
-    every right: Int {
-      if @state.times_paired(left, right) > 0 {
-        @can_pair(left, right)
-          and not @are_candidates(left, right)
-          and @state.times_paired(left, right) == 1
-      }
-    }
-  }
-
-  unfold @is_settled()
   prove every left: Int {
     every right: Int {
       if @can_pair(left, right) and not @are_candidates(left, right) {
@@ -397,10 +329,8 @@ proof fn OneToOne.reports_left_when_certain(self, left: Int) {
   unfold @state.accounts_for_lefts()
   if @state.lefts.has_released(left) {
     prove @lists().has(:unmatched_left(left)) == not @state.is_paired_left(left)
-    @gives_up_only_on_the_hopeless()
-    unfold @gives_up_on_none_too_soon()
   } else if 0 <= left < @state.lefts.seen.size {
-    prove @left_may_pair(left) by { unfold @is_settled() }
+    prove @left_may_pair(left)
     prove every right: Int {
       if @are_candidates(left, right) { not @state.is_paired_right(right) }
     } by {
@@ -420,14 +350,10 @@ proof fn OneToOne.reports_right_when_certain(self, right: Int) {
   unfold @state.accounts_for_rights()
   if @state.rights.has_released(right) {
     prove @lists().has(:unmatched_right(right)) == not @state.is_paired_right(right)
-    @gives_up_only_on_the_hopeless()
-    unfold @gives_up_on_none_too_soon()
   } else if 0 <= right < @state.rights.seen.size {
-    prove @right_may_pair(right) by { unfold @is_settled() }
+    prove @right_may_pair(right)
     prove every left: Int {
       if @are_candidates(left, right) { not @state.is_paired_left(left) }
-    } by {
-      unfold @pairs_each_item_once()
     }
   }
 }

@@ -143,9 +143,6 @@ pub proof fn Ties.agrees_after_release(self, was: Shelf<K, V>, leaving: Id?, she
   require @agrees_with(was, leaving) and identical(shelf.seen, was.seen)
   require every id: Id { shelf.held.has(id) == (id != leaving and was.held.has(id)) }
   claim @agrees_with(shelf, none)
-
-  unfold @agrees_with(was, leaving)
-  unfold @agrees_with(shelf, none)
 }
 
 // An item that keeps its stream's promise belongs in none of the queues.
@@ -165,7 +162,4 @@ pub proof fn Ties.agrees_after_add(
   }
 
   claim @agrees_with(shelf, none)
-
-  unfold @agrees_with(was, none)
-  unfold @agrees_with(shelf, none)
 }
