@@ -93,7 +93,7 @@ These hold for any sequence of calls, in all three kinds of join. They're about 
 ### Where the proofs stop
 - They're checked for the types in proved.stet, the demo and the load test, whose keys are Ints, Texts, one tuple and one record. For the types in proved.stet, they cover any comparison that returns. `run_and_finish`, and what's said above to follow from a nearest join's comparison being an order, are only checked for Text keys and Int right values.
 - For `one_to_one_by`, that the answers are those of the complete lists is only proved if both comparisons are orders that a sort could use. The rest holds for any.
-- The claim on `finish` is about the lists in the order that their items arrived. That order can only affect a tie, as the point on comparisons says. Two runs in different orders are only compared as a whole by tests.
+- The claim on `finish` is about the lists in the order that their items arrived. In a nearest join, that order can only affect a tie, as the point on comparisons says. In a one-to-one join, the definition only uses it for a tie that the comparisons leave. Two runs in different orders are only compared as a whole by tests.
 - They rely on the claims of the standard library and of `sorted`. They don't cover a panic in those or in your comparison, or running out of memory.
 
 ## What's only tested
