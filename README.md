@@ -75,7 +75,7 @@ A gap limits the right item's time minus the left one's, and includes both limit
 
 **Keep making promises, even while a stream is quiet.** The join never reads a clock, so it holds its items until a promise lets them go, however many there are. Its state is only in memory.
 
-The work for each item or answer is a few searches of sorted indexes, and a one-to-one join sorts the items that tie. A million items on each side took from 1 to 10 seconds on one core, in the loads of test/load.stet.
+The work for each item or answer is a few searches of sorted indexes, and a one-to-one join sorts the items that tie. A million items on each side took from 1 to 12 seconds on one core, in the loads of test/load.stet.
 
 ## What's proved
 These hold for any sequence of calls, in all three kinds of join. They're about every item that was ever added, including those that have been discarded, and an item that's added twice counts as two.
