@@ -2,7 +2,8 @@
 //
 // Give a Join each item as it arrives, and each stream's promises that nothing older will follow.
 // Every such call returns the answers that have just become certain. The join never reads a clock
-// or waits, so only a promise tells it that time has moved on.
+// or waits, so only a promise tells it that time has moved on. If you give a stream a lag, the join
+// makes promises for it as its items arrive.
 
 pub module
 
@@ -10,6 +11,7 @@ import ./core/all_pairs { AllPairs }
 import ./core/complete_join { Lists, decides_every_tie, fits, is_order }
 import ./core/gap
 import ./core/items { Answer, has_pair }
+import ./core/lag { Lag, follows_lag }
 import ./core/nearest { Nearest }
 import ./core/nearness { TieBreak }
 import ./core/oldest_first { can_sort }
@@ -52,6 +54,8 @@ type Kind<K: Key + Ordered + Copy + Owned, L: Copy + Owned, R: Copy + Owned> =
 // A join of a left stream of L with a right stream of R, by keys of type K.
 pub type Join<K: Key + Ordered + Copy + Owned, L: Copy + Owned, R: Copy + Owned> {
   kind: Kind<K, L, R>,
+  left_lag: Lag = Lag.new(),
+  right_lag: Lag = Lag.new(),
 }
   // Each answer holds items that were added. An item that's no longer held has been in a pair, or
   // has been reported unmatched once, and never both.
@@ -78,6 +82,10 @@ pub type Join<K: Key + Ordered + Copy + Owned, L: Copy + Owned, R: Copy + Owned>
 
   // In a one-to-one join no item is in two pairs, and one that's in a pair is no longer held.
   claim if @kind is :one_to_one(join) { join.pairs_each_item_once() }
+
+  // Each lag knows its own stream's newest time.
+  claim @left_lag.has_recorded(@state().lefts.seen)
+  claim @right_lag.has_recorded(@state().rights.seen)
 
   claim every pub method {
     @lists().gap == (old self).lists().gap and identical(@lists().rule, (old self).lists().rule)
@@ -161,7 +169,8 @@ pub fn Join.one_to_one_by(
   Join { kind: :one_to_one(OneToOne.new(gap, left_precedes, right_precedes)) }
 }
 
-// Adds an item of the left stream, and returns the answers that this makes certain.
+// Adds an item of the left stream, and returns the answers that this makes certain, including by
+// the promise of the stream's lag.
 pub fn Join.add_left(edit self, take key: K, time: Moment, take value: L) -> List<Outcome<K, L, R>>
     fails Late {
   spec added = Item { key: old key, time, value: old value }
@@ -169,10 +178,13 @@ pub fn Join.add_left(edit self, take key: K, time: Moment, take value: L) -> Lis
   claim fails == not may_bring((old self).left_promise(), time.micros())
   claim if fails { identical(self, old self) }
   claim if succeeds {
-    @state().only_gained_left((old self).state(), added)
+    identical(@lists().lefts, (old self).lists().lefts + [added])
+      and identical(@lists().rights, (old self).lists().rights)
       and @has_returned(old self, result)
       and @are_final(result)
   }
+
+  claim if succeeds { @only_followed_left_lag(old self) }
 
   claim if succeeds and @kind is :all_pairs(_) {
     every right in @state().rights.seen {
@@ -181,27 +193,33 @@ pub fn Join.add_left(edit self, take key: K, time: Moment, take value: L) -> Lis
   }
 
   refuse_if_late(time, @left_promise())
+  @left_lag.record(time)
+  promised = @left_lag.promise()
   item = Item { key, time, value }
   match edit @kind {
     :all_pairs(join) => {
       spec was = join
       join.add_left(item)
+      join.promise(promised, :nothing_yet)
       outcomes = join.settle()
       proof join.gives_new_pairs(was, outcomes)
       outcomes
     }
     :nearest(join) => {
       join.add_left(item)
+      join.promise(promised, :nothing_yet)
       join.settle()
     }
     :one_to_one(join) => {
       join.add_left(item)
+      join.promise(promised, :nothing_yet)
       join.settle()
     }
   }
 }
 
-// Adds an item of the right stream, and returns the answers that this makes certain.
+// Adds an item of the right stream, and returns the answers that this makes certain, including by
+// the promise of the stream's lag.
 pub fn Join.add_right(edit self, take key: K, time: Moment, take value: R) -> List<Outcome<K, L, R>>
     fails Late {
   spec added = Item { key: old key, time, value: old value }
@@ -209,10 +227,13 @@ pub fn Join.add_right(edit self, take key: K, time: Moment, take value: R) -> Li
   claim fails == not may_bring((old self).right_promise(), time.micros())
   claim if fails { identical(self, old self) }
   claim if succeeds {
-    @state().only_gained_right((old self).state(), added)
+    identical(@lists().rights, (old self).lists().rights + [added])
+      and identical(@lists().lefts, (old self).lists().lefts)
       and @has_returned(old self, result)
       and @are_final(result)
   }
+
+  claim if succeeds { @only_followed_right_lag(old self) }
 
   claim if succeeds and @kind is :all_pairs(_) {
     every left in @state().lefts.seen {
@@ -221,21 +242,26 @@ pub fn Join.add_right(edit self, take key: K, time: Moment, take value: R) -> Li
   }
 
   refuse_if_late(time, @right_promise())
+  @right_lag.record(time)
+  promised = @right_lag.promise()
   item = Item { key, time, value }
   match edit @kind {
     :all_pairs(join) => {
       spec was = join
       join.add_right(item)
+      join.promise(:nothing_yet, promised)
       outcomes = join.settle()
       proof join.gives_new_pairs(was, outcomes)
       outcomes
     }
     :nearest(join) => {
       join.add_right(item)
+      join.promise(:nothing_yet, promised)
       join.settle()
     }
     :one_to_one(join) => {
       join.add_right(item)
+      join.promise(:nothing_yet, promised)
       join.settle()
     }
   }
@@ -264,6 +290,34 @@ pub fn Join.promise_right(edit self, earliest: Moment) -> List<Outcome<K, L, R>>
   }
 
   @promise(:nothing_yet, :nothing_before(earliest))
+}
+
+// Says how much older a left item may be than the newest that the stream has brought, whatever
+// their keys. The stream then promises nothing older than its newest time minus the lag, now and
+// after each item. Returns the answers that this makes certain.
+//
+// It replaces any earlier lag, but a longer one can't take back what's been promised. A quiet
+// stream still needs `promise_left`, and one item that's dated far ahead makes those that follow it
+// late.
+pub fn Join.set_left_lag(edit self, lag: Duration) -> List<Outcome<K, L, R>> {
+  require lag >= 0s
+  claim @state().has_same_items((old self).state()) and @has_returned(old self, result)
+  claim @are_final(result)
+  claim @left_lag.length == lag and @only_followed_left_lag(old self)
+
+  @left_lag.set(lag)
+  @promise(@left_lag.promise(), :nothing_yet)
+}
+
+// Does the same as `set_left_lag`, for the right stream.
+pub fn Join.set_right_lag(edit self, lag: Duration) -> List<Outcome<K, L, R>> {
+  require lag >= 0s
+  claim @state().has_same_items((old self).state()) and @has_returned(old self, result)
+  claim @are_final(result)
+  claim @right_lag.length == lag and @only_followed_right_lag(old self)
+
+  @right_lag.set(lag)
+  @promise(:nothing_yet, @right_lag.promise())
 }
 
 // Promises that there are no more left items, and returns the answers that this makes certain.
@@ -296,10 +350,10 @@ pub fn Join.finish(edit self) -> List<Outcome<K, L, R>> {
   outcomes
 }
 
-// The strongest promise that the left stream has made.
+// The strongest promise that the left stream has made, by hand or by a lag.
 pub fn Join.left_promise(self) -> Promise { @state().left_promise }
 
-// The strongest promise that the right stream has made.
+// The strongest promise that the right stream has made, by hand or by a lag.
 pub fn Join.right_promise(self) -> Promise { @state().right_promise }
 
 // How many left items are held. If this keeps growing, the right stream's promises have stalled.
@@ -365,6 +419,18 @@ spec fn goes_by_less<V: Ordered + Owned>(ties: TieBreak<V>) -> Bool {
 // Ties `returned` to what a call really returns.
 spec fn Join.has_returned(self, was: Join<K, L, R>, outcomes: [Outcome<K, L, R>]) -> Bool {
   identical(@returned(), was.returned() + outcomes)
+}
+
+// Whether the left stream has promised just what its lag says since then, and the right one
+// nothing.
+spec fn Join.only_followed_left_lag(self, was: Join<K, L, R>) -> Bool {
+  follows_lag(@left_promise(), was.left_promise(), @left_lag.length, @state().lefts.seen)
+    and @right_promise() == was.right_promise()
+}
+
+spec fn Join.only_followed_right_lag(self, was: Join<K, L, R>) -> Bool {
+  follows_lag(@right_promise(), was.right_promise(), @right_lag.length, @state().rights.seen)
+    and @left_promise() == was.left_promise()
 }
 
 // Whether these answers are true of the items so far, and stay true whatever else arrives.

@@ -1,4 +1,4 @@
-import gapjoin { Gap }
+import gapjoin { Gap, Late }
 import ./helpers { Names, at, brief }
 
 const earliest = Moment.epoch() - (1 << 59) * 1us
@@ -47,4 +47,20 @@ test "an item that's added twice can have two answers in a one-to-one join" {
   _ = join.add_left("k", at(1), "a")
   _ = join.add_left("k", at(1), "a")
   expect brief(join.add_right("k", at(1), "x") + join.finish()) == "a+x a+"
+}
+
+test "a lag that reaches past the start of time refuses nothing" {
+  (newest, lag) = each((earliest, 1us), (earliest + 1s, 5s), (latest, latest - earliest))
+  var join = each_kind(Gap.within(0s))
+  expect brief(join.set_left_lag(lag) + join.add_left("other", newest, "a")) == ""
+  expect join.left_promise() == :nothing_before(earliest)
+  outcomes = join.add_right("k", earliest, "x") + join.add_left("k", earliest, "b")
+  expect brief((outcomes + join.finish()).filter(outcome => outcome is :pair(_, _))) == "b+x"
+}
+
+test "a lag is exact from one end of time to the other" {
+  var join = each_kind(Gap.within(0s))
+  expect brief(join.set_right_lag(latest - earliest - 1us) + join.add_right("k", latest, "x")) == ""
+  expect join.add_right("k", earliest, "y") fails Late { .. }
+  expect brief(join.add_right("k", earliest + 1us, "z")) == ""
 }

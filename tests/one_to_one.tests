@@ -1,32 +1,5 @@
 import gapjoin { Gap, Join, Late, Outcome }
-
-// Times are minutes, and answers name items by their values.
-type Numbers = Join<Text, Int, Int>
-
-fn at(minutes: Int) -> Moment { Moment.epoch() + minutes * 1m }
-
-// Writes a pair as "1+10", and unmatched items as "1+" and "+10", in a fixed order.
-fn brief(outcomes: [Outcome<Text, Int, Int>]) -> Text {
-  outcomes
-    .map(outcome => match outcome {
-      :pair(left, right) => "{left.value}+{right.value}"
-      :unmatched_left(left) => "{left.value}+"
-      :unmatched_right(right) => "+{right.value}"
-    })
-    .sorted()
-    .join(" ")
-}
-
-// Adds items, each a time and a value, none of which may give an answer.
-fn add_lefts(edit join: Numbers, items: [(Int, Int)]) {
-  for (time, value) in items { expect join.add_left("k", at(time), value).is_empty() }
-}
-
-fn add_rights(edit join: Numbers, items: [(Int, Int)]) {
-  for (time, value) in items { expect join.add_right("k", at(time), value).is_empty() }
-}
-
-fn held(join: Numbers) -> (Int, Int) { (join.held_left(), join.held_right()) }
+import ./minutes { Numbers, add_lefts, add_rights, at, brief, held }
 
 fn is_greater(a: Int, b: Int) -> Bool { a > b }
 
