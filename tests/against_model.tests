@@ -1,6 +1,6 @@
-import gapjoin { Gap, Item, Join, Late, Outcome }
+import gapjoin { Gap, Item, Join, Late, Outcome, Promise }
 import random
-import ./model { Answer, Event, Kind, Model }
+import ./model { Answer, Event, Kind, Model, all_times }
 
 type Side = left | right
 
@@ -46,10 +46,12 @@ fn Trial.add(edit self, side: Side, event: Event) {
   match side {
     :left if @model.left_future.has(time) => {
       @model.lefts.push(event)
+      @model.apply_lags()
       @compare(@join.add_left(key, at(time), value))
     }
     :right if @model.right_future.has(time) => {
       @model.rights.push(event)
+      @model.apply_lags()
       @compare(@join.add_right(key, at(time), value))
     }
     :left => expect @join.add_left(key, at(time), value) fails Late { .. }
@@ -63,6 +65,17 @@ fn Trial.promise(edit self, side: Side, earliest: Int) {
   outcomes = match side {
     :left => @join.promise_left(at(earliest))
     :right => @join.promise_right(at(earliest))
+  }
+
+  @compare(outcomes)
+}
+
+fn Trial.set_lag(edit self, side: Side, lag: Int) {
+  if side is :left { @model.left_lag = lag } else { @model.right_lag = lag }
+  @model.apply_lags()
+  outcomes = match side {
+    :left => @join.set_left_lag(lag * 1us)
+    :right => @join.set_right_lag(lag * 1us)
   }
 
   @compare(outcomes)
@@ -96,6 +109,13 @@ fn Trial.compare(edit self, outcomes: [Outcome<K, Int, Int>]) {
   expect in_order(@answers) == in_order(@model.certain_answers())
   expect @join.held_left() == @model.held_left()
   expect @join.held_right() == @model.held_right()
+  expect @join.left_promise() == promise_of(@model.left_future)
+  expect @join.right_promise() == promise_of(@model.right_future)
+}
+
+fn promise_of(future: [Int]) -> Promise {
+  earliest = future.first() else return :ended
+  if future == all_times() { :nothing_yet } else { :nothing_before(at(earliest)) }
 }
 
 // An item has to come out as it went in.
@@ -112,7 +132,13 @@ fn in_order(answers: [Answer]) -> List<Answer> {
 type SmallKey = Int where 0 <= it <= 1
 type SmallTime = Int where -4 <= it <= 12
 type Offset = Int where -8 <= it <= 8
-type Step = add(Side, SmallKey, SmallTime) | promise(Side, SmallTime) | end(Side)
+type SmallLag = Int where 0 <= it <= 16
+
+type Step =
+  | add(Side, SmallKey, SmallTime)
+  | promise(Side, SmallTime)
+  | set_lag(Side, SmallLag)
+  | end(Side)
 
 test "any calls agree with the model" (kind: Kind, a: Offset, b: Offset, steps: List<Step>) {
   // `stet test --for` draws hundreds of steps, and the model starts again after each of them.
@@ -122,6 +148,7 @@ test "any calls agree with the model" (kind: Kind, a: Offset, b: Offset, steps: 
     match step {
       :add(side, key, time) => trial.add(side, Event { key, time, value })
       :promise(side, earliest) => trial.promise(side, earliest)
+      :set_lag(side, lag) => trial.set_lag(side, lag)
       :end(side) => trial.end(side)
     }
   }
@@ -154,6 +181,28 @@ fn run_gradual_streams<K: Key + Ordered + Copy + Owned>(kind: Kind, seed: u64, t
 
 test "streams that move on gradually agree with the model" {
   run_gradual_streams<Int>(each(Kind.all), u64(each(0..300)), [0, 1])
+}
+
+// Each feed runs on at its own pace, and is sometimes further out of order than its lag allows.
+test "feeds whose lags grow and shrink agree with the model" {
+  var rng = random.new(each(0..150))
+  least = rng.below(25) - 15
+  var trial = Trial<Int>.new(each(Kind.all), least, least + rng.below(20), [0, 1]), clocks = [0, 0]
+  for serial in 0..60 {
+    side = Side.all[rng.below(2)]
+    edit now = clocks[Int(side)]
+    now = min(now + rng.below(4), 50)
+    match rng.below(12) {
+      0 | 1 => trial.set_lag(side, rng.below(12))
+      2 => trial.promise(side, now - rng.below(12))
+      else => {
+        value = rng.below(10) * 100 + serial
+        trial.add(side, Event { key: rng.below(2), time: now - rng.below(9), value })
+      }
+    }
+  }
+
+  trial.finish()
 }
 
 // In this test and the next, the first key shares one part with each of the others.

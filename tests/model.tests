@@ -34,10 +34,23 @@ pub data Model {
   // The times at which each stream may still bring an item.
   left_future: List<Int> = all_times(),
   right_future: List<Int> = all_times(),
+  left_lag: Int? = none,
+  right_lag: Int? = none,
 }
 
 // Tests keep their items and gaps well inside this range.
-fn all_times() -> List<Int> { List.filled_by(120, i => i - 30) }
+pub fn all_times() -> List<Int> { List.filled_by(120, i => i - 30) }
+
+// Rules out, for good, each time that's more than its stream's lag behind an item of that stream.
+pub fn Model.apply_lags(edit self) {
+  if @left_lag is some(lag) {
+    for left in @lefts { @left_future.retain(time => left.time - time <= lag) }
+  }
+
+  if @right_lag is some(lag) {
+    for right in @rights { @right_future.retain(time => right.time - time <= lag) }
+  }
+}
 
 pub fn Model.fits(self, left: Event, right: Event) -> Bool {
   left.key == right.key and @least <= right.time - left.time <= @most
