@@ -28,17 +28,14 @@ fn messages() -> List<(Int, Message)> {
   ]
 }
 
-// Adds a message, and passes on what it shows about how far its feed has got.
 fn receive(
   edit join: Join<Text, Order, Payment>,
   time: Moment,
   message: Message,
 ) -> List<Outcome<Text, Order, Payment>> {
   match message {
-    :order(id, order) => join.add_left(id, time, order) + join.promise_left(time - max_disorder)
-    :payment(id, payment) => {
-      join.add_right(id, time, payment) + join.promise_right(time - max_disorder)
-    }
+    :order(id, order) => join.add_left(id, time, order)
+    :payment(id, payment) => join.add_right(id, time, payment)
   }
 }
 
@@ -77,6 +74,8 @@ fn pay_in_turn() {
 
 fn main() {
   var join = Join<Text, Order, Payment>.all_pairs(Gap.right_after(10m))
+  report(join.set_left_lag(max_disorder))
+  report(join.set_right_lag(max_disorder))
   for (minute, message) in messages() {
     outcomes = receive(edit join, Moment.epoch() + minute * 1m, message) catch late {
       Console.print("refused: {late}")
