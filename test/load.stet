@@ -58,6 +58,21 @@ fn replies(name: Str, take join: Join<Text, Int, Int>, count: Int) {
   run.finish(name, Totals { pairs: count / 10 * 9, unmatched: count / 10, most_held: 2 * 1052 })
 }
 
+// The same streams, with lags in place of the promises.
+fn lagged_replies(name: Str, take join: Join<Text, Int, Int>, count: Int) {
+  var run = Run(join), rng = random.new(1)
+  run.count(run.join.set_left_lag(50ms))
+  run.count(run.join.set_right_lag(950ms))
+  for n in 0..count {
+    sent = n + rng.below(50)
+    run.left("request {n}", sent)
+    if n % 10 != 0 { run.right("request {n}", sent + rng.below(900)) }
+  }
+
+  // No request can matter for more than 2,002 passes of the loop, and no reply for more than 1,052.
+  run.finish(name, Totals { pairs: count / 10 * 9, unmatched: count / 10, most_held: 2002 + 1052 })
+}
+
 // Nothing is promised, and one key's items come newest first, so all are held until the end.
 fn backward(name: Str, take join: Join<Text, Int, Int>, count: Int) {
   var run = Run(join)
@@ -147,6 +162,9 @@ fn main() {
   replies("replies, all pairs", Join.all_pairs(Gap.right_after(1s)), count)
   replies("replies, nearest", Join.nearest(Gap.right_after(1s)), count)
   replies("replies, one to one", Join.one_to_one(Gap.right_after(1s)), count)
+  lagged_replies("lags, all pairs", Join.all_pairs(Gap.right_after(1s)), count)
+  lagged_replies("lags, nearest", Join.nearest(Gap.right_after(1s)), count)
+  lagged_replies("lags, one to one", Join.one_to_one(Gap.right_after(1s)), count)
   backward("backward, all pairs", Join.all_pairs(Gap.within(0s)), count)
   backward("backward, nearest", Join.nearest(Gap.within(24h)), count)
   backward("backward, one to one", Join.one_to_one(Gap.within(24h)), count)
