@@ -11,12 +11,12 @@ import ./core/all_pairs { AllPairs }
 import ./core/complete_join { Lists, decides_every_tie, fits, is_order }
 import ./core/gap
 import ./core/items { Answer, has_pair }
-import ./core/lag { Lag, follows_lag }
+import ./core/lag { Lag, follows_lag, is_newest }
 import ./core/nearest { Nearest }
 import ./core/nearness { TieBreak }
 import ./core/oldest_first { can_sort }
 import ./core/one_to_one { OneToOne }
-import ./core/promise { has_passed, may_bring }
+import ./core/promise { has_passed, is_as_strong, may_bring }
 import ./core/state { State }
 
 // How far a right item's time may be from its left partner's, with both limits included. Use
@@ -84,8 +84,18 @@ pub type Join<K: Key + Ordered + Copy + Owned, L: Copy + Owned, R: Copy + Owned>
   claim if @kind is :one_to_one(join) { join.pairs_each_item_once() }
 
   // Each lag knows its own stream's newest time.
-  claim @left_lag.has_recorded(@state().lefts.seen)
-  claim @right_lag.has_recorded(@state().rights.seen)
+  claim is_newest(@left_lag.newest, @state().lefts.seen)
+  claim is_newest(@right_lag.newest, @state().rights.seen)
+
+  // A lag stays as it was set.
+  claim every pub method except [set_left_lag] { @left_lag.length == old @left_lag.length }
+  claim every pub method except [set_right_lag] { @right_lag.length == old @right_lag.length }
+
+  // No promise is ever taken back.
+  claim every pub method {
+    is_as_strong(@left_promise(), (old self).left_promise())
+      and is_as_strong(@right_promise(), (old self).right_promise())
+  }
 
   claim every pub method {
     @lists().gap == (old self).lists().gap and identical(@lists().rule, (old self).lists().rule)
@@ -94,7 +104,7 @@ pub type Join<K: Key + Ordered + Copy + Owned, L: Copy + Owned, R: Copy + Owned>
 // Returns a join that pairs each left item with every right item that has its key and is within
 // the gap.
 pub fn Join.all_pairs(gap: Gap) -> Join<K, L, R> {
-  claim result.kind is :all_pairs(_) and result.state().is_new(gap)
+  claim result.kind is :all_pairs(_) and result.is_new(gap)
 
   Join { kind: :all_pairs(AllPairs.new(gap)) }
 }
@@ -108,7 +118,7 @@ pub fn Join.all_pairs(gap: Gap) -> Join<K, L, R> {
 pub fn Join.nearest<K: Key + Ordered + Copy + Owned, L: Copy + Owned, R: Key + Ordered + Copy + Owned>(
   gap: Gap,
 ) -> Join<K, L, R> {
-  claim result.state().is_new(gap)
+  claim result.is_new(gap)
   claim result.kind is :nearest(join) and every a: R {
     every b: R { join.ties.precedes(a, b) == (a < b) }
   }
@@ -124,7 +134,7 @@ pub fn Join.nearest<K: Key + Ordered + Copy + Owned, L: Copy + Owned, R: Key + O
 // something unique, such as an id, if the results mustn't depend on the order of arrival. Compare
 // floats by their `ordered_bits()`, which puts a NaN last.
 pub fn Join.nearest_by(gap: Gap, take precedes: fn(R, R) -> Bool) -> Join<K, L, R> {
-  claim result.state().is_new(gap)
+  claim result.is_new(gap)
   claim result.kind is :nearest(join) and identical(join.ties.precedes, old precedes)
 
   Join { kind: :nearest(Nearest.new(gap, precedes)) }
@@ -138,7 +148,7 @@ pub fn Join.nearest_by(gap: Gap, take precedes: fn(R, R) -> Bool) -> Join<K, L, 
 pub fn Join.one_to_one<K: Key + Ordered + Copy + Owned, L: Key + Ordered + Copy + Owned, R: Key + Ordered + Copy + Owned>(
   gap: Gap,
 ) -> Join<K, L, R> {
-  claim result.state().is_new(gap)
+  claim result.is_new(gap)
   claim result.lists().rule is :one_to_one(left_ties, right_ties)
     and goes_by_less(left_ties)
     and goes_by_less(right_ties)
@@ -161,7 +171,7 @@ pub fn Join.one_to_one_by(
   take left_precedes: fn(L, L) -> Bool,
   take right_precedes: fn(R, R) -> Bool,
 ) -> Join<K, L, R> {
-  claim result.state().is_new(gap)
+  claim result.is_new(gap)
   claim result.lists().rule is :one_to_one(left_ties, right_ties)
     and identical(left_ties.precedes, old left_precedes)
     and identical(right_ties.precedes, old right_precedes)
@@ -193,7 +203,10 @@ pub fn Join.add_left(edit self, take key: K, time: Moment, take value: L) -> Lis
   }
 
   refuse_if_late(time, @left_promise())
+  spec earlier = @state().lefts.seen
   @left_lag.record(time)
+  proof @left_lag.stays_newest(old @left_lag, earlier, added)
+  proof @left_lag.speaks_for_all(earlier + [added], (old self).left_promise())
   promised = @left_lag.promise()
   item = Item { key, time, value }
   match edit @kind {
@@ -242,7 +255,10 @@ pub fn Join.add_right(edit self, take key: K, time: Moment, take value: R) -> Li
   }
 
   refuse_if_late(time, @right_promise())
+  spec earlier = @state().rights.seen
   @right_lag.record(time)
+  proof @right_lag.stays_newest(old @right_lag, earlier, added)
+  proof @right_lag.speaks_for_all(earlier + [added], (old self).right_promise())
   promised = @right_lag.promise()
   item = Item { key, time, value }
   match edit @kind {
@@ -306,6 +322,7 @@ pub fn Join.set_left_lag(edit self, lag: Duration) -> List<Outcome<K, L, R>> {
   claim @left_lag.length == lag and @only_followed_left_lag(old self)
 
   @left_lag.set(lag)
+  proof @left_lag.speaks_for_all(@state().lefts.seen, @left_promise())
   @promise(@left_lag.promise(), :nothing_yet)
 }
 
@@ -317,6 +334,7 @@ pub fn Join.set_right_lag(edit self, lag: Duration) -> List<Outcome<K, L, R>> {
   claim @right_lag.length == lag and @only_followed_right_lag(old self)
 
   @right_lag.set(lag)
+  proof @right_lag.speaks_for_all(@state().rights.seen, @right_promise())
   @promise(:nothing_yet, @right_lag.promise())
 }
 
@@ -409,6 +427,11 @@ internal spec fn Join.returned(self) -> [Outcome<K, L, R>] { @state().outbox.out
 
 // Which items each of those outcomes is about.
 internal spec fn Join.answers(self) -> [Answer] { @state().outbox.answers }
+
+// Whether nothing has been added or promised, and neither stream has a lag.
+spec fn Join.is_new(self, gap: Gap) -> Bool {
+  @state().is_new(gap) and @left_lag.length is none and @right_lag.length is none
+}
 
 spec fn goes_by_less<V: Ordered + Owned>(ties: TieBreak<V>) -> Bool {
   every a: V {

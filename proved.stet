@@ -10,7 +10,9 @@ import ./core/complete_join {
   Lists, Rule, choice_ignores_order, choose, decides_every_tie, includes, is_order,
 }
 import ./core/items { Answer }
+import ./core/lag { follows_lag }
 import ./core/nearness { TieBreak }
+import ./core/promise { Promise, may_bring }
 import ./gapjoin { Gap, Item, Join, Outcome }
 
 pub type Sample = Join<Text, Text, Int>
@@ -35,11 +37,31 @@ pub proof fn partners_ignore_order(
   choice_ignores_order(gap, ties, a, b, key, time)
 }
 
+pub type LagLength = Duration where it >= 0s
+
+// A lag never costs an item that keeps to it, and lets in none that doesn't. Unlike `follows_lag`,
+// this uses exact arithmetic, so it shows that stopping at the first Moment changes nothing.
+pub proof fn refuses_just_what_is_too_far_behind(
+  now: Promise,
+  was: Promise,
+  lag: LagLength,
+  items: [Item<Text, Int>],
+  time: Moment,
+) {
+  require follows_lag(now, was, lag, items) and may_bring(was, time.micros())
+  claim may_bring(now, time.micros())
+    == every item in items { item.time.micros() - time.micros() <= lag.micros() }
+
+  unfold follows_lag(now, was, lag, items)
+}
+
 pub type Call =
   | add_left(Item<Text, Text>)
   | add_right(Item<Text, Int>)
   | promise_left(Moment)
   | promise_right(Moment)
+  | set_left_lag(LagLength)
+  | set_right_lag(LagLength)
   | end_left
   | end_right
 
@@ -83,6 +105,8 @@ pub fn run_and_finish(gap: Gap, rule: Rule<Text, Int>, calls: [Call]) -> Run {
       }
       :promise_left(earliest) => run.outcomes += join.promise_left(earliest)
       :promise_right(earliest) => run.outcomes += join.promise_right(earliest)
+      :set_left_lag(lag) => run.outcomes += join.set_left_lag(lag)
+      :set_right_lag(lag) => run.outcomes += join.set_right_lag(lag)
       :end_left => run.outcomes += join.end_left()
       :end_right => run.outcomes += join.end_right()
     }
@@ -137,5 +161,7 @@ fn make_each_call<K: Key + Ordered + Copy + Owned, L: Key + Ordered + Copy + Own
   _ = join.add_right(right.key, right.time, right.value)
   _ = join.promise_left(left.time)
   _ = join.promise_right(right.time)
+  _ = join.set_left_lag(1s)
+  _ = join.set_right_lag(1s)
   _ = join.finish()
 }

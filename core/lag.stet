@@ -1,7 +1,7 @@
 // Works out a stream's promise from how far out of order its items can be.
 
 import ./items { Item }
-import ./promise { Promise, may_bring }
+import ./promise { Promise, may_bring, stronger }
 
 pub type Lag {
   // How much older than the newest an item may be, if the user has said.
@@ -25,13 +25,17 @@ pub fn Lag.promise(self) -> Promise {
   :nothing_before(newest - length)
 }
 
-// The rest of this file defines terms for the claims.
+// The rest of this file is for the claims.
 
 // Whether `newest` is the greatest time among these items, or is none because there aren't any.
-pub spec fn Lag.has_recorded<K, V>(self, items: [Item<K, V>]) -> Bool {
-  match @newest {
-    some(newest) => (any item in items { item.time == newest })
-      and every item in items { item.time <= newest }
+pub spec fn is_newest<K, V>(newest: Moment?, items: [Item<K, V>]) -> Bool {
+  opaque
+
+  claim if items.is_empty() and newest is none { result }
+
+  match newest {
+    some(time) => (any item in items { item.time == time })
+      and every item in items { item.time <= time }
     none => items.is_empty()
   }
 }
@@ -44,9 +48,28 @@ pub spec fn follows_lag<K, V>(
   lag: Duration?,
   items: [Item<K, V>],
 ) -> Bool {
+  opaque
   length = lag else return now == was
   every time: Int {
     may_bring(now, time)
       == (may_bring(was, time) and every item in items { time >= (item.time - length).micros() })
   }
+}
+
+// After one more item, the newest time is that item's or the one from before.
+pub proof fn Lag.stays_newest<K, V>(self, was: Lag, items: [Item<K, V>], added: Item<K, V>) {
+  require is_newest(was.newest, items) and @newest == max(was.newest else added.time, added.time)
+  claim is_newest(@newest, items + [added])
+
+  unfold is_newest(was.newest, items)
+  unfold is_newest(@newest, items + [added])
+}
+
+// Only the newest item counts, since whatever is too far behind another is too far behind that one.
+pub proof fn Lag.speaks_for_all<K, V>(self, items: [Item<K, V>], was: Promise) {
+  require is_newest(@newest, items)
+  claim follows_lag(stronger(was, @promise()), was, @length, items)
+
+  unfold is_newest(@newest, items)
+  unfold follows_lag(stronger(was, @promise()), was, @length, items)
 }

@@ -13,6 +13,11 @@ pub spec fn may_bring(promise: Promise, time: Int) -> Bool {
   }
 }
 
+// Whether a promise rules out every time that another does.
+pub spec fn is_as_strong(promise: Promise, other: Promise) -> Bool {
+  every time: Int { may_bring(other, time) or not may_bring(promise, time) }
+}
+
 // Whether the stream can bring nothing more at this time, or at any earlier one.
 pub fn has_passed(promise: Promise, time: Micros) -> Bool {
   claim result == not may_bring(promise, time)
