@@ -205,7 +205,6 @@ pub fn Join.add_left(edit self, take key: K, time: Moment, take value: L) -> Lis
   refuse_if_late(time, @left_promise())
   spec earlier = @state().lefts.seen
   @left_lag.record(time)
-  proof @left_lag.stays_newest(old @left_lag, earlier, added)
   proof @left_lag.speaks_for_all(earlier + [added], (old self).left_promise())
   promised = @left_lag.promise()
   item = Item { key, time, value }
@@ -257,7 +256,6 @@ pub fn Join.add_right(edit self, take key: K, time: Moment, take value: R) -> Li
   refuse_if_late(time, @right_promise())
   spec earlier = @state().rights.seen
   @right_lag.record(time)
-  proof @right_lag.stays_newest(old @right_lag, earlier, added)
   proof @right_lag.speaks_for_all(earlier + [added], (old self).right_promise())
   promised = @right_lag.promise()
   item = Item { key, time, value }

@@ -51,8 +51,6 @@ pub proof fn refuses_just_what_is_too_far_behind(
   require follows_lag(now, was, lag, items) and may_bring(was, time.micros())
   claim may_bring(now, time.micros())
     == every item in items { item.time.micros() - time.micros() <= lag.micros() }
-
-  unfold follows_lag(now, was, lag, items)
 }
 
 pub type Call =

@@ -56,20 +56,8 @@ pub spec fn follows_lag<K, V>(
   }
 }
 
-// After one more item, the newest time is that item's or the one from before.
-pub proof fn Lag.stays_newest<K, V>(self, was: Lag, items: [Item<K, V>], added: Item<K, V>) {
-  require is_newest(was.newest, items) and @newest == max(was.newest else added.time, added.time)
-  claim is_newest(@newest, items + [added])
-
-  unfold is_newest(was.newest, items)
-  unfold is_newest(@newest, items + [added])
-}
-
 // Only the newest item counts, since whatever is too far behind another is too far behind that one.
 pub proof fn Lag.speaks_for_all<K, V>(self, items: [Item<K, V>], was: Promise) {
   require is_newest(@newest, items)
   claim follows_lag(stronger(was, @promise()), was, @length, items)
-
-  unfold is_newest(@newest, items)
-  unfold follows_lag(stronger(was, @promise()), was, @length, items)
 }
