@@ -1,5 +1,5 @@
 # gapjoin
-Joins two live streams by key and time, such as orders and their payments, or requests and their replies. You give it each item as it arrives, and each stream's promises that nothing older will follow. It gives you each answer as soon as that's certain, and holds an item only while it can still matter. The final results don't depend on the order of arrival.
+Joins two live streams by key and time, such as orders and their payments, or requests and their replies. You give it each item as it arrives, and each stream's promises that nothing older will follow, or a lag from which it works those out. It gives you each answer as soon as that's certain, and holds an item only while it can still matter. For items that keep their stream's promise, the final results don't depend on the order of arrival.
 
 Add it with `stet add DIR scope/gapjoin`, where DIR is this folder.
 
@@ -36,7 +36,7 @@ fn main() {
 }
 ```
 
-demo/main.stet is a longer example, which works out its promises from feeds that are a little out of order.
+demo/main.stet is a longer example, which sets lags for feeds that are a little out of order.
 
 ## Which kind of join
 | Choose | When | For example |
@@ -51,6 +51,19 @@ A one-to-one join goes through the left items in order of time. Each takes the f
 
 It reports an item as unmatched once the other stream's promise has passed its whole gap, and each item that could have been its partner has been reported in a pair.
 
+## Feeds that send no promises
+If you know how far out of order a stream can be, give it a **lag**, which is how much older an item may be than the newest that the stream has brought. This works in any kind of join, and a stream begins with no lag.
+
+```stet
+report(join.set_left_lag(2m))
+report(join.add_left(3, start + 10m, "tray"))  // The left stream now promises nothing before start + 8m.
+```
+
+The stream then promises nothing older than its newest time minus its lag. Its newest time is the greatest among the items that it has accepted, for any key, even before the lag was set. Until it has accepted one, the lag promises nothing. The call that adds an item or sets the lag returns the answers that this makes certain. Promises made by hand still count, and the stronger applies.
+- **A quiet stream still needs promises by hand.** Its lag's promise only moves on when it brings a newer item, so until then the answers wait and the items are held.
+- **One item that's dated far ahead makes those that follow it late,** for every key, until the stream's times catch up. That can't be undone, so check a time that you don't trust before you add its item.
+- **You can set a lag again at any time, but a longer one can't take back a promise,** since answers may already rely on it. Above, a new lag of 5m would leave the promise at `start + 8m` until an item came that was later than `start + 13m`.
+
 ## Calls
 A `Join<K, L, R>` has keys of type K, left values of type L and right values of type R. A key can be an Int, a Text, a tuple, or a record that says `is Ordered`. Times are Moments.
 
@@ -63,11 +76,12 @@ A `Join<K, L, R>` has keys of type K, left values of type L and right values of 
 | `Join.one_to_one_by(gap, left_precedes, right_precedes)` | The same for any L and R, with a function for each side that a sort could use. If it prefers neither of two values, the first to arrive goes first. |
 | `add_left(key, time, value)`, `add_right(…)` | Adds an item. It fails with `Late`, and changes nothing, if the item breaks its stream's promise. |
 | `promise_left(time)`, `promise_right(time)` | Promises that the stream will bring nothing older than this, for any key. An item at exactly this time may still come. A weaker promise than before does nothing. |
+| `set_left_lag(lag)`, `set_right_lag(lag)` | Sets or replaces a stream's lag, a Duration of zero or more. An ended stream stays ended. |
 | `end_left()`, `end_right()`, `finish()` | Ends one stream, or both. |
 | `held_left()`, `held_right()` | Says how many items are held. |
-| `left_promise()`, `right_promise()` | Returns a stream's strongest promise so far. |
+| `left_promise()`, `right_promise()` | Returns a stream's strongest promise so far, whether it was made by hand or by a lag. |
 
-Each call that adds, promises or ends returns a list of final answers, and each item in them has its `key`, `time` and `value`. In a nearest join, several left items may choose the same right item, and a right item that none chooses is unmatched.
+Each call that adds, promises, sets a lag or ends returns a list of final answers, and each item in them has its `key`, `time` and `value`. In a nearest join, several left items may choose the same right item, and a right item that none chooses is unmatched.
 
 `<` can't order a NaN, or 0.0 and -0.0, so `nearest` with a float in R doesn't compile, and nor does `one_to_one` with one in L or R. Stet says that it "needs a key", which here means the value. Give `nearest_by` or `one_to_one_by` a function that compares an id, or `a.price.ordered_bits() < b.price.ordered_bits()`, which puts a NaN last.
 
@@ -78,20 +92,22 @@ A gap limits the right item's time minus the left one's, and includes both limit
 The work for each item or answer is a few searches of sorted indexes, and a one-to-one join sorts the items that tie. A million items on each side took from 1 to 12 seconds on one core, in the loads of test/load.stet.
 
 ## What's proved
-These hold for any sequence of calls, in all three kinds of join. They're about every item that was ever added, including those that have been discarded, and an item that's added twice counts as two.
+These hold for any sequence of calls, in all three kinds of join. They hold with or without lags. They're about every item that was ever added, including those that have been discarded, and an item that's added twice counts as two.
 - **Once both streams have ended, the answers that the calls have returned are exactly those of a join of the complete lists,** each of them once. core/complete_join.stet defines that join, with core/oldest_first.stet, and `run_and_finish` in proved.stet states this in terms of only what a caller passes in and gets back.
 - Every item in an answer was added, and is unchanged. An item that's no longer held has been in a pair, or has been reported unmatched once, and never both.
 - In a one-to-one join, no item is ever in two answers, and each is in exactly one once both streams have ended. An item is held until its answer comes, and no longer.
 - Two items are paired only if they have the same key and are within the gap. The three named kinds of gap have the limits that they say.
 - No answer comes too soon. A nearest partner is as near as any right item that has arrived, and beats any that still could, with a tie going to the earlier. A one-to-one pair isn't given until each stream's promise has passed its own item. An item is reported unmatched only if no partner has arrived and none still can, with two exceptions. In a nearest join, a right item is unmatched if each left item that it could serve has another that's at least as near. In a one-to-one join, an item is unmatched if no partner can still arrive, and each that did has been paired with another.
 - Each answer comes from the call that makes it certain, and an item is held exactly as long as it can matter. For this, a stream may still bring any time that its promise allows, even one outside the range of a Moment, and any value, so a nearest partner waits while another item could tie with it. For a one-to-one join, "certain" means the times given under "Which kind of join".
-- An item is refused exactly when it breaks its stream's promise, and a refusal changes nothing. Promising and ending never change which items count as added.
+- An item is refused exactly when it breaks its stream's promise, and a refusal changes nothing. Promising, setting a lag and ending never change which items count as added.
+- When a stream with a lag accepts an item, or its lag is set, its promise rules out exactly the times that it did before, and those that are more than the lag behind an item that it has accepted. A stream begins with no lag, and keeps the last one that was set. Without one, adding an item leaves its promise alone.
+- No promise ever gets weaker, and one stream's lag and items never change the other's promise.
 - If your comparison is an order, no right item with the same time as a nearest partner has a better value. If it also prefers one of any two different values, a left item gets the same partner in whatever order the right items arrived. `nearest` uses `<`, which is proved to do both for Ints, Texts and a record of the two.
 - `one_to_one` uses `<` on both sides, which for the same types is proved to be an order that a sort could use, and to leave no tie to the order of arrival.
 - Every loop ends, and no lookup or calculation in the package fails, until a stream has brought 2^56 items.
 
 ### Where the proofs stop
-- They're checked for the types in proved.stet, the demo and the load test, whose keys are Ints, Texts, one tuple and one record. For the types in proved.stet, they cover any comparison that returns. `run_and_finish`, and what's said above to follow from a nearest join's comparison being an order, are only checked for Text keys and Int right values.
+- They're checked for the types in proved.stet, the demo and the load test, whose keys are Ints, Texts, one tuple and one record. For the types in proved.stet, they cover any comparison that returns. `run_and_finish`, what's said above to follow from a nearest join's comparison being an order, and that a lag which reaches past the first Moment refuses no extra item, are only checked for Text keys and Int right values.
 - For `one_to_one_by`, that the answers are those of the complete lists is only proved if both comparisons are orders that a sort could use. The rest holds for any.
 - The claim on `finish` is about the lists in the order that their items arrived. In a nearest join, that order can only affect a tie, as the point on comparisons says. In a one-to-one join, the definition only uses it for a tie that the comparisons leave. Two runs in different orders are only compared as a whole by tests.
 - They rely on the claims of the standard library and of `sorted`. They don't cover a panic in those or in your comparison, or running out of memory.
@@ -102,9 +118,9 @@ These hold for any sequence of calls, in all three kinds of join. They're about 
 - What a `Late` holds and says, and the numbers that `held_left` and `held_right` return.
 - Speed and memory, by test/load.stet, which checks how many items are held and only prints its times.
 
-The tests also compare the answers and the numbers of held items, after every call, with a slow model that shares nothing with the code or the claims. It tries each item that could still arrive, and covers all five ways to make a join.
+The tests also compare the answers, the promises and the numbers of held items, after every call, with a slow model that shares nothing with the code or the claims. It tries each item that could still arrive, and covers all five ways to make a join.
 
 ## What's checked at run time
-A gap whose least is above its most, or a named gap with a negative limit, panics when it's made.
+A gap whose least is above its most, or a named gap with a negative limit, panics when it's made. So does setting a negative lag.
 
 `stet add` says that the package has 1 call of `panic` and 6 unproved guards. The panic is in `sorted`. One guard is the count of 2^56 items. The other five are lookups of held items, which are proved here for the types above and still checked in your program, so that your release doesn't have to repeat the proofs.
