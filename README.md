@@ -92,25 +92,29 @@ A gap limits the right item's time minus the left one's, and includes both limit
 The work for each item or answer is a few searches of sorted indexes, and a one-to-one join sorts the items that tie. A million items on each side took from 1 to 12 seconds on one core, in the loads of test/load.stet.
 
 ## What's proved
-These hold for any sequence of calls, in all three kinds of join. They hold with or without lags. They're about every item that was ever added, including those that have been discarded, and an item that's added twice counts as two.
-- **Once both streams have ended, the answers that the calls have returned are exactly those of a join of the complete lists,** each of them once. core/complete_join.stet defines that join, with core/oldest_first.stet, and `run_and_finish` in proved.stet states this in terms of only what a caller passes in and gets back.
+These hold for any sequence of calls, in all three kinds of join, with or without lags. They're about every item that the join has accepted, even if it's since been discarded, and an item that's added twice counts as two. A refused item is in no answer, and with a lag, the order of arrival can decide which items are refused.
+- **Once both streams have ended, the calls have returned exactly the answers of a join of the complete lists,** each of them once. core/complete_join.stet and core/oldest_first.stet define that join, and `run_and_finish` in proved.stet states the rule from the caller's side.
 - Every item in an answer was added, and is unchanged. An item that's no longer held has been in a pair, or has been reported unmatched once, and never both.
 - In a one-to-one join, no item is ever in two answers, and each is in exactly one once both streams have ended. An item is held until its answer comes, and no longer.
 - Two items are paired only if they have the same key and are within the gap. The three named kinds of gap have the limits that they say.
-- No answer comes too soon. A nearest partner is as near as any right item that has arrived, and beats any that still could, with a tie going to the earlier. A one-to-one pair isn't given until each stream's promise has passed its own item. An item is reported unmatched only if no partner has arrived and none still can, with two exceptions. In a nearest join, a right item is unmatched if each left item that it could serve has another that's at least as near. In a one-to-one join, an item is unmatched if no partner can still arrive, and each that did has been paired with another.
-- Each answer comes from the call that makes it certain, and an item is held exactly as long as it can matter. For this, a stream may still bring any time that its promise allows, even one outside the range of a Moment, and any value, so a nearest partner waits while another item could tie with it. For a one-to-one join, "certain" means the times given under "Which kind of join".
+- No pair comes too soon. A nearest partner is as near as any right item that has arrived, and beats any that still could, with a tie going to the earlier. A one-to-one pair waits until each stream's promise has passed its own item.
+- An item is reported unmatched only if no partner has arrived and none still can, with two exceptions:
+  - In a nearest join, a right item is also unmatched if each left item that it could serve, now or later, has another that's at least as near.
+  - In a one-to-one join, an item is also unmatched if no more partners can arrive, and each that did has been paired with another item.
+- Each answer comes from the call that makes it certain, and an item is held exactly as long as it can matter. A nearest partner isn't certain while another item could still tie with it. For a one-to-one join, "certain" means the times given under "Which kind of join". An item whose gap reaches outside the range of a Moment waits as if a partner could come there.
 - An item is refused exactly when it breaks its stream's promise, and a refusal changes nothing. Promising, setting a lag and ending never change which items count as added.
-- When a stream with a lag accepts an item, or its lag is set, its promise rules out exactly the times that it did before, and those that are more than the lag behind an item that it has accepted. A stream begins with no lag, and keeps the last one that was set. Without one, adding an item leaves its promise alone.
+- When a stream with a lag accepts an item, or its lag is set, its promise becomes its newest time minus the lag, unless it had already promised more. A stream begins with no lag, and keeps the last one that was set. Without one, adding an item leaves its promise alone.
 - No promise ever gets weaker, and one stream's lag and items never change the other's promise.
-- If your comparison is an order, no right item with the same time as a nearest partner has a better value. If it also prefers one of any two different values, a left item gets the same partner in whatever order the right items arrived. `nearest` uses `<`, which is proved to do both for Ints, Texts and a record of the two.
-- `one_to_one` uses `<` on both sides, which for the same types is proved to be an order that a sort could use, and to leave no tie to the order of arrival.
+- In a nearest join, if your comparison is an order, as `<` is, a tie between right items with the same time never goes to a worse value. If it also prefers one of any two different values, a left item gets the same partner in whatever order the right items arrived.
+- `nearest` and `one_to_one` compare values by `<`. For Ints, Texts and a record of the two, that's an order that a sort could use, and it leaves no tie to the order of arrival.
 - Every loop ends, and no lookup or calculation in the package fails, until a stream has brought 2^56 items.
 
 ### Where the proofs stop
-- They're checked for the types in proved.stet, the demo and the load test, whose keys are Ints, Texts, one tuple and one record. For the types in proved.stet, they cover any comparison that returns. `run_and_finish`, what's said above to follow from a nearest join's comparison being an order, and that a lag which reaches past the first Moment refuses no extra item, are only checked for Text keys and Int right values.
-- For `one_to_one_by`, that the answers are those of the complete lists is only proved if both comparisons are orders that a sort could use. The rest holds for any.
-- The claim on `finish` is about the lists in the order that their items arrived. In a nearest join, that order can only affect a tie, as the point on comparisons says. In a one-to-one join, the definition only uses it for a tie that the comparisons leave. Two runs in different orders are only compared as a whole by tests.
-- They rely on the claims of the standard library and of `sorted`. They don't cover a panic in those or in your comparison, or running out of memory.
+- **They're checked for sample types, and not for yours,** though the code is the same for every type. The samples are in proved.stet, the demo and the load test, and their keys are Ints, Texts, one tuple and one record. Those in proved.stet are checked with any comparison that returns.
+- Three things are only checked for Text keys and Int right values: `run_and_finish`, the rule on a nearest join's comparison, and that a lag which reaches back past the first Moment refuses no extra item.
+- **That the order of arrival makes no difference is only proved in part.** The results are proved to equal the join of the lists as they arrived, and that join is defined to use their order only for a tie that your comparison leaves. Whole runs in different orders are only compared by tests.
+- For `one_to_one_by`, the answers are only proved to be those of the complete lists if both comparisons are orders that a sort could use. The other rules hold for any comparisons.
+- The proofs rely on the claims of the standard library and of `sorted`. They don't cover a panic in those or in your comparison, or running out of memory.
 
 ## What's only tested
 - That `nearest` and `one_to_one` refuse floats, and that `ordered_bits()` decides their ties.
