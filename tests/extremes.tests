@@ -20,6 +20,14 @@ test "each stream has its own promise" {
   expect join.left_promise() == :nothing_before(at(7)) and join.right_promise() == :nothing_yet
 }
 
+test "a copy of a join and its original don't disturb each other" {
+  var join = each_kind(Gap.right_after(10m))
+  expect brief(join.add_left("k", at(0), "1")) == ""
+  var other = copy join
+  expect brief(other.finish()) == "1+"
+  expect brief(join.add_right("k", at(4 * 60), "10") + join.finish()) == "1+10"
+}
+
 test "the widest gap reaches from one end of time to the other" {
   (left, right) = each((earliest, latest), (latest, earliest))
   var join = each_kind(Gap.within(latest - earliest))

@@ -123,3 +123,37 @@ test "an item that's dated far ahead makes those that follow it late, whatever t
   expect join.set_right_lag(2_000_000m).is_empty()
   expect join.add_right("k", at(5), 20) fails Late { .. }
 }
+
+test "one right item gives both its pair and what its lag leaves unmatched" {
+  var join = Numbers.all_pairs(gap)
+  expect join.set_right_lag(0m).is_empty()
+  add_lefts(edit join, [(0, 1), (15, 2)])
+  expect brief(join.add_right("k", at(20), 10)) == "1+ 2+10" and held(join) == (1, 1)
+}
+
+test "one left item gives both its pair and what its lag leaves unmatched" {
+  var join = Numbers.all_pairs(gap)
+  expect join.set_left_lag(0m).is_empty()
+  add_rights(edit join, [(0, 10), (25, 20)])
+  expect brief(join.add_left("k", at(20), 1)) == "+10 1+20" and held(join) == (1, 1)
+}
+
+test "a left lag lets a nearest join drop the right items that can't be chosen any more" {
+  var join = Numbers.nearest(Gap.right_before(10m))
+  expect join.set_left_lag(2m).is_empty()
+  add_rights(edit join, [(0, 10), (5, 20)])
+  add_lefts(edit join, [(6, 1)])
+  expect brief(join.add_left("k", at(7), 2)) == "+10"
+  expect brief(join.promise_right(at(7))) == "1+20"
+  expect brief(join.end_right()) == "2+20" and held(join) == (0, 1)
+  expect brief(join.add_left("k", at(18), 3)) == "3+" and held(join) == (0, 0)
+}
+
+test "lags alone never release a one-to-one join's last pair" {
+  var join = Numbers.one_to_one(gap)
+  expect join.set_left_lag(0m).is_empty() and join.set_right_lag(0m).is_empty()
+  add_lefts(edit join, [(0, 1)])
+  add_rights(edit join, [(4, 10), (1000, 20)])
+  expect held(join) == (1, 2)
+  expect brief(join.promise_left(at(1))) == "1+10"
+}

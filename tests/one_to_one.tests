@@ -1,6 +1,8 @@
 import gapjoin { Gap, Join, Late, Outcome }
 import ./minutes { Numbers, add_lefts, add_rights, at, brief, held }
 
+fn is_less(a: Int, b: Int) -> Bool { a < b }
+
 fn is_greater(a: Int, b: Int) -> Bool { a > b }
 
 test "two items don't share a partner as in a nearest join, in any order of arrival" {
@@ -62,6 +64,20 @@ test "a tie goes to the lesser value, or by the caller's comparisons" {
   add_lefts(edit join, [(0, 7), (0, 3), (0, 3)])
   add_rights(edit join, [(10, 9), (10, 8)])
   expect brief(join.finish()) == if is_by_greatest { "3+ 3+8 7+9" } else { "3+8 3+9 7+" }
+}
+
+test "each side goes by its own comparison" {
+  var join = Numbers.one_to_one_by(Gap.right_after(10m), is_greater, is_less)
+  add_lefts(edit join, [(0, 1), (0, 2)])
+  add_rights(edit join, [(3, 20), (3, 10)])
+  expect brief(join.finish()) == "1+20 2+10"
+}
+
+test "a payment that's delivered twice pays for two orders" {
+  var join = Numbers.one_to_one(Gap.right_after(10m))
+  add_lefts(edit join, [(0, 1), (2, 2)])
+  add_rights(edit join, [(3, 10), (3, 10), (5, 20)])
+  expect brief(join.finish()) == "+20 1+10 2+10"
 }
 
 test "a late item is refused, and takes nobody's partner" {
