@@ -1,7 +1,7 @@
-fn at(micros: Int) -> Moment { Moment.epoch() + micros * 1us }
+import /tests/helpers { at }
 
 fn entry(key: Str, micros: Int, deadline: Micros? = none) -> Held<Text, ()> {
-  Held { item: Item { key, time: at(micros), value: () }, deadline }
+  Held { item: Item { key, time: at(micros * 1us), value: () }, deadline }
 }
 
 test "a search finds one key's items in order of time, with both ends of the span" {
@@ -18,8 +18,8 @@ test "an item is due only once the promise is beyond its deadline" {
   var shelf = Shelf<Text, ()>.new()
   _ = shelf.add(entry("a", 0, deadline: 9))
   sooner = shelf.add(entry("b", 1, deadline: 4))
-  expect shelf.next_due(:nothing_before(at(4))) is none
-  expect shelf.next_due(:nothing_before(at(5))) == sooner
+  expect shelf.next_due(:nothing_before(at(4us))) is none
+  expect shelf.next_due(:nothing_before(at(5us))) == sooner
 }
 
 test "the first and last in a span don't stray into other keys" {
@@ -35,7 +35,7 @@ test "a new deadline replaces the old one" {
   var shelf = Shelf<Text, ()>.new()
   id = shelf.add(entry("a", 0, deadline: 4))
   shelf.set_deadline(id, 9)
-  expect shelf.next_due(:nothing_before(at(9))) is none and shelf.next_due(:ended) == id
+  expect shelf.next_due(:nothing_before(at(9us))) is none and shelf.next_due(:ended) == id
   shelf.set_deadline(id, none)
   expect shelf.next_due(:ended) is none
 }

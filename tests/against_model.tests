@@ -1,5 +1,6 @@
 import gapjoin { Gap, Item, Join, Late, Outcome, Promise }
 import random
+import ./helpers { at }
 import ./model { Answer, Event, Kind, Model, all_times }
 
 type Side = left | right
@@ -12,8 +13,6 @@ type Trial<K: Key + Ordered + Copy + Owned> {
   model: Model,
   answers: List<Answer> = [],
 }
-
-fn at(micros: Int) -> Moment { Moment.epoch() + micros * 1us }
 
 fn by_remainder(a: Int, b: Int, divisor: Int) -> Bool { a % divisor < b % divisor }
 
@@ -47,15 +46,15 @@ fn Trial.add(edit self, side: Side, event: Event) {
     :left if @model.left_future.has(time) => {
       @model.lefts.push(event)
       @model.apply_lags()
-      @compare(@join.add_left(key, at(time), value))
+      @compare(@join.add_left(key, at(time * 1us), value))
     }
     :right if @model.right_future.has(time) => {
       @model.rights.push(event)
       @model.apply_lags()
-      @compare(@join.add_right(key, at(time), value))
+      @compare(@join.add_right(key, at(time * 1us), value))
     }
-    :left => expect @join.add_left(key, at(time), value) fails Late { .. }
-    :right => expect @join.add_right(key, at(time), value) fails Late { .. }
+    :left => expect @join.add_left(key, at(time * 1us), value) fails Late { .. }
+    :right => expect @join.add_right(key, at(time * 1us), value) fails Late { .. }
   }
 }
 
@@ -63,8 +62,8 @@ fn Trial.promise(edit self, side: Side, earliest: Int) {
   edit future = if side is :left { @model.left_future } else { @model.right_future }
   future.retain(time => time >= earliest)
   outcomes = match side {
-    :left => @join.promise_left(at(earliest))
-    :right => @join.promise_right(at(earliest))
+    :left => @join.promise_left(at(earliest * 1us))
+    :right => @join.promise_right(at(earliest * 1us))
   }
 
   @compare(outcomes)
@@ -115,7 +114,7 @@ fn Trial.compare(edit self, outcomes: [Outcome<K, Int, Int>]) {
 
 fn promise_of(future: [Int]) -> Promise {
   earliest = future.first() else return :ended
-  if future == all_times() { :nothing_yet } else { :nothing_before(at(earliest)) }
+  if future == all_times() { :nothing_yet } else { :nothing_before(at(earliest * 1us)) }
 }
 
 // An item has to come out as it went in.
