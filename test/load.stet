@@ -43,34 +43,31 @@ fn Run.finish(edit self, name: Str, expected: Totals) {
   }
 }
 
+type Promises = by_hand | by_lags
+
 // Each request has its own key, and nine in ten get a reply. Both streams are a little out of
 // order.
-fn replies(name: Str, take join: Join<Text, Int, Int>, count: Int) {
+fn replies(name: Str, take join: Join<Text, Int, Int>, promises: Promises, count: Int) {
   var run = Run(join), rng = random.new(1)
+  if promises is :by_lags {
+    run.count(run.join.set_left_lag(50ms))
+    run.count(run.join.set_right_lag(950ms))
+  }
+
   for n in 0..count {
     sent = n + rng.below(50)
     run.left("request {n}", sent)
     if n % 10 != 0 { run.right("request {n}", sent + rng.below(900)) }
-    run.promise_both(n)
+    if promises is :by_hand { run.promise_both(n) }
   }
 
-  // No item can matter for more than 1,052 passes of the loop.
-  run.finish(name, Totals { pairs: count / 10 * 9, unmatched: count / 10, most_held: 2 * 1052 })
-}
-
-// The same streams, with lags in place of the promises.
-fn lagged_replies(name: Str, take join: Join<Text, Int, Int>, count: Int) {
-  var run = Run(join), rng = random.new(1)
-  run.count(run.join.set_left_lag(50ms))
-  run.count(run.join.set_right_lag(950ms))
-  for n in 0..count {
-    sent = n + rng.below(50)
-    run.left("request {n}", sent)
-    if n % 10 != 0 { run.right("request {n}", sent + rng.below(900)) }
+  // No item can matter for more than 1,052 passes of the loop, but lags keep a request for 2,002.
+  most_held = match promises {
+    :by_hand => 2 * 1052
+    :by_lags => 2002 + 1052
   }
 
-  // No request can matter for more than 2,002 passes of the loop, and no reply for more than 1,052.
-  run.finish(name, Totals { pairs: count / 10 * 9, unmatched: count / 10, most_held: 2002 + 1052 })
+  run.finish(name, Totals { pairs: count / 10 * 9, unmatched: count / 10, most_held })
 }
 
 // Nothing is promised, and one key's items come newest first, so all are held until the end.
@@ -159,12 +156,12 @@ fn main() {
   }
 
   count = 100_000 * times
-  replies("replies, all pairs", Join.all_pairs(Gap.right_after(1s)), count)
-  replies("replies, nearest", Join.nearest(Gap.right_after(1s)), count)
-  replies("replies, one to one", Join.one_to_one(Gap.right_after(1s)), count)
-  lagged_replies("lags, all pairs", Join.all_pairs(Gap.right_after(1s)), count)
-  lagged_replies("lags, nearest", Join.nearest(Gap.right_after(1s)), count)
-  lagged_replies("lags, one to one", Join.one_to_one(Gap.right_after(1s)), count)
+  replies("replies, all pairs", Join.all_pairs(Gap.right_after(1s)), :by_hand, count)
+  replies("replies, nearest", Join.nearest(Gap.right_after(1s)), :by_hand, count)
+  replies("replies, one to one", Join.one_to_one(Gap.right_after(1s)), :by_hand, count)
+  replies("lags, all pairs", Join.all_pairs(Gap.right_after(1s)), :by_lags, count)
+  replies("lags, nearest", Join.nearest(Gap.right_after(1s)), :by_lags, count)
+  replies("lags, one to one", Join.one_to_one(Gap.right_after(1s)), :by_lags, count)
   backward("backward, all pairs", Join.all_pairs(Gap.within(0s)), count)
   backward("backward, nearest", Join.nearest(Gap.within(24h)), count)
   backward("backward, one to one", Join.one_to_one(Gap.within(24h)), count)
