@@ -8,16 +8,15 @@
 pub module
 
 import ./core/all_pairs { AllPairs }
-import ./core/complete_join { Lists, decides_every_tie, fits, is_order }
+import ./core/complete_join { Lists, fits }
 import ./core/gap
 import ./core/items { Answer, has_pair }
 import ./core/lag { Lag, follows_lag, is_newest }
 import ./core/nearest { Nearest }
-import ./core/nearness { TieBreak }
-import ./core/oldest_first { can_sort }
 import ./core/one_to_one { OneToOne }
 import ./core/promise { has_passed, is_as_strong, may_bring }
 import ./core/state { State }
+import ./core/tie_break { can_sort, decides_every_tie, goes_by_less, is_order }
 
 // How far a right item's time may be from its left partner's, with both limits included. Use
 // `Gap.within`, `Gap.right_after` or `Gap.right_before`, or write `Gap { least: -1s, most: 10m }`.
@@ -119,9 +118,7 @@ pub fn Join.nearest<K: Key + Ordered + Copy + Owned, L: Copy + Owned, R: Key + O
   gap: Gap,
 ) -> Join<K, L, R> {
   claim result.is_new(gap)
-  claim result.kind is :nearest(join) and every a: R {
-    every b: R { join.ties.precedes(a, b) == (a < b) }
-  }
+  claim result.kind is :nearest(join) and goes_by_less(join.ties)
 
   // No tie is left to the order of arrival.
   claim result.kind is :nearest(join) and is_order(join.ties) and decides_every_tie(join.ties)
@@ -431,13 +428,7 @@ spec fn Join.is_new(self, gap: Gap) -> Bool {
   @state().is_new(gap) and @left_lag.length is none and @right_lag.length is none
 }
 
-spec fn goes_by_less<V: Ordered + Owned>(ties: TieBreak<V>) -> Bool {
-  every a: V {
-    every b: V { ties.precedes(a, b) == (a < b) }
-  }
-}
-
-// Ties `returned` to what a call really returns.
+// Links `returned` to what a call really returns.
 spec fn Join.has_returned(self, was: Join<K, L, R>, outcomes: [Outcome<K, L, R>]) -> Bool {
   identical(@returned(), was.returned() + outcomes)
 }

@@ -6,13 +6,11 @@
 must only panic explicitly
 must terminate
 
-import ./core/complete_join {
-  Lists, Rule, choice_ignores_order, choose, decides_every_tie, includes, is_order,
-}
+import ./core/complete_join { Lists, Rule, choice_ignores_order, choose, includes }
 import ./core/items { Answer }
 import ./core/lag { follows_lag }
-import ./core/nearness { TieBreak }
 import ./core/promise { Promise, may_bring }
+import ./core/tie_break { TieBreak, decides_every_tie, is_order }
 import ./gapjoin { Gap, Item, Join, Outcome }
 
 pub type Sample = Join<Text, Text, Int>

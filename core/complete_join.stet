@@ -3,8 +3,9 @@
 
 import ./gap { Gap, allows }
 import ./items { Answer, Item, Outcome, once_if, stands_for }
-import ./nearness { TieBreak, prefers }
-import ./oldest_first { Lines, can_sort }
+import ./nearness { prefers }
+import ./oldest_first { Lines }
+import ./tie_break { TieBreak, can_sort, decides_every_tie, is_order }
 
 // A kind of join, and what decides its ties.
 pub type Rule<L: Owned, R: Owned> =
@@ -120,26 +121,6 @@ pub spec fn fits<K: Key, L, R>(gap: Gap, left: Item<K, L>, right: Item<K, R>) ->
 
 // The rest of this file shows that `choose` means what the spec does by "nearest", although it goes
 // through the items in the order that they arrived.
-
-// Whether a comparison is consistent, as `<` is. It may prefer neither of two values.
-pub spec fn is_order<R: Owned>(ties: TieBreak<R>) -> Bool {
-  (every a: R { not ties.precedes(a, a) }) and every a: R {
-    every b: R {
-      every c: R {
-        if ties.precedes(a, b) and ties.precedes(b, c) { ties.precedes(a, c) }
-      }
-    }
-  }
-}
-
-// Whether it prefers one of any two values that differ.
-pub spec fn decides_every_tie<R: Owned>(ties: TieBreak<R>) -> Bool {
-  every a: R {
-    every b: R {
-      identical(a, b) or ties.precedes(a, b) or ties.precedes(b, a)
-    }
-  }
-}
 
 // No right item is nearer than the chosen one, or has the same time and a better value.
 pub proof fn nothing_beats_the_choice<K: Key, R: Owned>(

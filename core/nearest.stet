@@ -16,10 +16,11 @@ part nearest_terms, nearest_lemmas
 import ./complete_join { Lists, choose, fits, is_candidate, wins }
 import ./gap { Gap, Micros, Span, all_time, allows, right_times }
 import ./items { Answer, Item, Outcome, is_at, once_if, stands_for }
-import ./nearness { TieBreak, could_win, last_chance, prefers, takes_later, territory }
+import ./nearness { could_win, last_chance, prefers, takes_later, territory }
 import ./promise { Promise, has_passed, may_bring }
 import ./shelf { Id, Shelf }
 import ./state { State }
+import ./tie_break { TieBreak }
 
 pub type Nearest<K: Key + Ordered + Copy + Owned, L: Copy + Owned, R: Copy + Owned> {
   pub readonly state: State<K, L, R>,

@@ -2,9 +2,6 @@
 
 import ./gap { Gap, Micros, Span, allows, left_times, right_times }
 
-// Decides between two items of one stream that have the same key and time.
-pub data TieBreak<R: Owned> { precedes: fn(R, R) -> Bool }
-
 // Whether a left item would rather have a partner at `a` than one at `b`. Of two that are equally
 // near, it takes the earlier, so that the order in which they arrive makes no difference.
 pub spec fn prefers(left: Int, a: Int, b: Int) -> Bool {

@@ -1,9 +1,9 @@
 // Who pairs with whom in a one-to-one join of two complete lists. None of this is compiled.
 
-import ./complete_join { fits, is_order }
+import ./complete_join { fits }
 import ./gap { Gap }
 import ./items { Item, once_if }
-import ./nearness { TieBreak }
+import ./tie_break { TieBreak, can_sort }
 
 // Two lists of items in their order of arrival, and what puts each in order of time.
 pub spec data Lines<K: Key, L: Owned, R: Owned> {
@@ -62,19 +62,6 @@ pub spec fn goes_before<K, V: Owned>(
   if first.time != second.time { return first.time < second.time }
   ties.precedes(first.value, second.value)
     or (not ties.precedes(second.value, first.value) and a < b)
-}
-
-// Whether a list can be put in order by this comparison, as it can by `<`. It's an order, and
-// values that it can't tell apart compare alike with all the rest.
-pub spec fn can_sort<V: Owned>(ties: TieBreak<V>) -> Bool {
-  opaque
-  is_order(ties) and every a: V {
-    every b: V {
-      every c: V {
-        if ties.precedes(a, c) { ties.precedes(a, b) or ties.precedes(b, c) }
-      }
-    }
-  }
 }
 
 // The same as `goes_before`, but it asks nothing of a comparison that can't sort.

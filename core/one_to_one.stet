@@ -15,11 +15,11 @@ part one_to_one_terms, one_to_one_lemmas
 import ./complete_join { Lists, fits }
 import ./gap { Gap, all_time, left_times, right_times }
 import ./items { Answer, Item, Outcome, once_if, stands_for }
-import ./nearness { TieBreak }
 import ./oldest_first { Lines, is_ahead, places_follow_order }
 import ./promise { Promise, has_passed, may_bring }
 import ./shelf { Id, Shelf }
 import ./state { State }
+import ./tie_break { TieBreak }
 import ./ties { Ties, is_held_at }
 
 pub type OneToOne<K: Key + Ordered + Copy + Owned, L: Copy + Owned, R: Copy + Owned> {

@@ -5,10 +5,10 @@
 
 import ./gap { Span }
 import ./items { Item }
-import ./nearness { TieBreak }
-import ./oldest_first { can_sort, goes_before, is_ahead }
+import ./oldest_first { goes_before, is_ahead }
 import ./promise { Promise, may_bring }
 import ./shelf { Id, Shelf }
+import ./tie_break { TieBreak, can_sort }
 
 pub type Ties<K: Key + Ordered + Copy + Owned, V: Copy + Owned> {
   pub readonly order: TieBreak<V>,
