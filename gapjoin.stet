@@ -118,10 +118,12 @@ pub fn Join.nearest<K: Key + Ordered + Copy + Owned, L: Copy + Owned, R: Key + O
   gap: Gap,
 ) -> Join<K, L, R> {
   claim result.is_new(gap)
-  claim result.kind is :nearest(join) and goes_by_less(join.ties)
+  claim result.kind is :nearest(join) and goes_by_less(join.tie_break)
 
   // No tie is left to the order of arrival.
-  claim result.kind is :nearest(join) and is_order(join.ties) and decides_every_tie(join.ties)
+  claim result.kind is :nearest(join)
+    and is_order(join.tie_break)
+    and decides_every_tie(join.tie_break)
 
   Join.nearest_by(gap, is_less)
 }
@@ -132,7 +134,7 @@ pub fn Join.nearest<K: Key + Ordered + Copy + Owned, L: Copy + Owned, R: Key + O
 // floats by their `ordered_bits()`, which puts a NaN last.
 pub fn Join.nearest_by(gap: Gap, take precedes: fn(R, R) -> Bool) -> Join<K, L, R> {
   claim result.is_new(gap)
-  claim result.kind is :nearest(join) and identical(join.ties.precedes, old precedes)
+  claim result.kind is :nearest(join) and identical(join.tie_break.precedes, old precedes)
 
   Join { kind: :nearest(Nearest.new(gap, precedes)) }
 }
@@ -146,16 +148,16 @@ pub fn Join.one_to_one<K: Key + Ordered + Copy + Owned, L: Key + Ordered + Copy 
   gap: Gap,
 ) -> Join<K, L, R> {
   claim result.is_new(gap)
-  claim result.lists().rule is :one_to_one(left_ties, right_ties)
-    and goes_by_less(left_ties)
-    and goes_by_less(right_ties)
+  claim result.lists().rule is :one_to_one(left_tie_break, right_tie_break)
+    and goes_by_less(left_tie_break)
+    and goes_by_less(right_tie_break)
 
   // Both lists can be put in order, and no tie is left to the order of arrival.
-  claim result.lists().rule is :one_to_one(left_ties, right_ties)
-    and can_sort(left_ties)
-    and can_sort(right_ties)
-    and decides_every_tie(left_ties)
-    and decides_every_tie(right_ties)
+  claim result.lists().rule is :one_to_one(left_tie_break, right_tie_break)
+    and can_sort(left_tie_break)
+    and can_sort(right_tie_break)
+    and decides_every_tie(left_tie_break)
+    and decides_every_tie(right_tie_break)
 
   Join.one_to_one_by(gap, is_less, is_less)
 }
@@ -169,9 +171,9 @@ pub fn Join.one_to_one_by(
   take right_precedes: fn(R, R) -> Bool,
 ) -> Join<K, L, R> {
   claim result.is_new(gap)
-  claim result.lists().rule is :one_to_one(left_ties, right_ties)
-    and identical(left_ties.precedes, old left_precedes)
-    and identical(right_ties.precedes, old right_precedes)
+  claim result.lists().rule is :one_to_one(left_tie_break, right_tie_break)
+    and identical(left_tie_break.precedes, old left_precedes)
+    and identical(right_tie_break.precedes, old right_precedes)
 
   Join { kind: :one_to_one(OneToOne.new(gap, left_precedes, right_precedes)) }
 }

@@ -21,18 +21,18 @@ pub fn one_to_one_by_value(gap: Gap) -> Sample { Join.one_to_one(gap) }
 
 pub proof fn partners_ignore_order(
   gap: Gap,
-  ties: TieBreak<Int>,
+  tie_break: TieBreak<Int>,
   a: [Item<Text, Int>],
   b: [Item<Text, Int>],
   key: Text,
   time: Int,
 ) {
-  require is_order(ties) and decides_every_tie(ties)
+  require is_order(tie_break) and decides_every_tie(tie_break)
   require includes(a, b) and includes(b, a)
-  claim choose(gap, ties, a, key, time).map(id => a[id])
-    == choose(gap, ties, b, key, time).map(id => b[id])
+  claim choose(gap, tie_break, a, key, time).map(id => a[id])
+    == choose(gap, tie_break, b, key, time).map(id => b[id])
 
-  choice_ignores_order(gap, ties, a, b, key, time)
+  choice_ignores_order(gap, tie_break, a, b, key, time)
 }
 
 pub type LagLength = Duration where it >= 0s
@@ -80,9 +80,9 @@ pub fn run_and_finish(gap: Gap, rule: Rule<Text, Int>, calls: [Call]) -> Run {
 
   var join: Sample = match rule {
     :all_pairs => Join.all_pairs(gap)
-    :nearest(ties) => Join.nearest_by(gap, ties.precedes)
-    :one_to_one(left_ties, right_ties) =>
-      Join.one_to_one_by(gap, left_ties.precedes, right_ties.precedes)
+    :nearest(tie_break) => Join.nearest_by(gap, tie_break.precedes)
+    :one_to_one(left_tie_break, right_tie_break) =>
+      Join.one_to_one_by(gap, left_tie_break.precedes, right_tie_break.precedes)
   }
 
   var run = Run {}

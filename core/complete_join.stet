@@ -15,7 +15,8 @@ pub type Rule<L: Owned, R: Owned> =
 
 // Whether the rule says who pairs with whom. A one-to-one join has to put both lists in order.
 pub spec fn Rule.is_usable(self) -> Bool {
-  self is not :one_to_one(left_ties, right_ties) or (can_sort(left_ties) and can_sort(right_ties))
+  self is not :one_to_one(left_tie_break, right_tie_break)
+    or (can_sort(left_tie_break) and can_sort(right_tie_break))
 }
 
 // Two lists of items, and how to join them.
@@ -62,20 +63,25 @@ pub spec fn Lists.are_partners(self, left: Int, right: Int) -> Bool {
   item = @lefts[left]
   match @rule {
     :all_pairs => fits(@gap, item, @rights[right])
-    :nearest(ties) => choose(@gap, ties, @rights, item.key, item.time.micros()) == right
-    :one_to_one(left_ties, right_ties) => @lines(left_ties, right_ties).takes(left, right)
+    :nearest(tie_break) => choose(@gap, tie_break, @rights, item.key, item.time.micros()) == right
+    :one_to_one(left_tie_break, right_tie_break) =>
+      @lines(left_tie_break, right_tie_break).takes(left, right)
   }
 }
 
-pub spec fn Lists.lines(self, left_ties: TieBreak<L>, right_ties: TieBreak<R>) -> Lines<K, L, R> {
-  Lines { gap: @gap, left_ties, right_ties, lefts: @lefts, rights: @rights }
+pub spec fn Lists.lines(
+  self,
+  left_tie_break: TieBreak<L>,
+  right_tie_break: TieBreak<R>,
+) -> Lines<K, L, R> {
+  Lines { gap: @gap, left_tie_break, right_tie_break, lefts: @lefts, rights: @rights }
 }
 
 // The position of the right item that's nearest to a left item with this key and time. It goes
 // through the whole list, and keeps the best so far.
 pub spec fn choose<K: Key, R: Owned>(
   gap: Gap,
-  ties: TieBreak<R>,
+  tie_break: TieBreak<R>,
   rights: [Item<K, R>],
   key: K,
   time: Int,
@@ -94,16 +100,21 @@ pub spec fn choose<K: Key, R: Owned>(
 
   if rights.size == 0 { return none }
   last = rights.size - 1
-  so_far = choose(gap, ties, rights[..last], key, time)
+  so_far = choose(gap, tie_break, rights[..last], key, time)
   if not is_candidate(gap, key, time, rights[last]) { return so_far }
   best = so_far else return last
-  if wins(ties, time, rights[last], rights[best]) { last } else { best }
+  if wins(tie_break, time, rights[last], rights[best]) { last } else { best }
 }
 
 // Whether a left item at this time would rather have `a` than `b`.
-pub spec fn wins<K, R: Owned>(ties: TieBreak<R>, time: Int, a: Item<K, R>, b: Item<K, R>) -> Bool {
+pub spec fn wins<K, R: Owned>(
+  tie_break: TieBreak<R>,
+  time: Int,
+  a: Item<K, R>,
+  b: Item<K, R>,
+) -> Bool {
   if a.time == b.time {
-    ties.precedes(a.value, b.value)
+    tie_break.precedes(a.value, b.value)
   } else {
     prefers(time, a.time.micros(), b.time.micros())
   }
@@ -125,43 +136,43 @@ pub spec fn fits<K: Key, L, R>(gap: Gap, left: Item<K, L>, right: Item<K, R>) ->
 // No right item is nearer than the chosen one, or has the same time and a better value.
 pub proof fn nothing_beats_the_choice<K: Key, R: Owned>(
   gap: Gap,
-  ties: TieBreak<R>,
+  tie_break: TieBreak<R>,
   rights: [Item<K, R>],
   key: K,
   time: Int,
 ) {
-  require is_order(ties)
-  claim if choose(gap, ties, rights, key, time) is some(id) {
+  require is_order(tie_break)
+  claim if choose(gap, tie_break, rights, key, time) is some(id) {
     every rival in rights {
-      if is_candidate(gap, key, time, rival) { not wins(ties, time, rival, rights[id]) }
+      if is_candidate(gap, key, time, rival) { not wins(tie_break, time, rival, rights[id]) }
     }
   }
 
   if rights.size > 0 {
-    nothing_beats_the_choice(gap, ties, rights[..rights.size - 1], key, time)
+    nothing_beats_the_choice(gap, tie_break, rights[..rights.size - 1], key, time)
   }
 }
 
 // A left item gets the same partner, in whatever order the right items arrived.
 pub proof fn choice_ignores_order<K: Key, R: Owned>(
   gap: Gap,
-  ties: TieBreak<R>,
+  tie_break: TieBreak<R>,
   a: [Item<K, R>],
   b: [Item<K, R>],
   key: K,
   time: Int,
 ) {
-  require is_order(ties) and decides_every_tie(ties)
+  require is_order(tie_break) and decides_every_tie(tie_break)
   require includes(a, b) and includes(b, a)
-  claim match (choose(gap, ties, a, key, time), choose(gap, ties, b, key, time)) {
+  claim match (choose(gap, tie_break, a, key, time), choose(gap, tie_break, b, key, time)) {
     (some(x), some(y)) => identical(a[x], b[y])
     (none, none) => true
     else => false
   }
 
   // Each list's choice is in the other list too, so neither choice beats the other.
-  nothing_beats_the_choice(gap, ties, a, key, time)
-  nothing_beats_the_choice(gap, ties, b, key, time)
+  nothing_beats_the_choice(gap, tie_break, a, key, time)
+  nothing_beats_the_choice(gap, tie_break, b, key, time)
 }
 
 pub spec fn includes<K, R>(all: [Item<K, R>], part: [Item<K, R>]) -> Bool {

@@ -24,7 +24,7 @@ import ./tie_break { TieBreak }
 
 pub type Nearest<K: Key + Ordered + Copy + Owned, L: Copy + Owned, R: Copy + Owned> {
   pub readonly state: State<K, L, R>,
-  pub readonly ties: TieBreak<R>,
+  pub readonly tie_break: TieBreak<R>,
 }
   claim @keeps_the_best()
   claim @holds_no_twins()
@@ -36,11 +36,11 @@ pub type Nearest<K: Key + Ordered + Copy + Owned, L: Copy + Owned, R: Copy + Own
 
 pub fn Nearest.new(gap: Gap, take precedes: fn(R, R) -> Bool) -> Nearest<K, L, R> {
   claim result.state.is_new(gap)
-    and identical(result.ties.precedes, old precedes)
+    and identical(result.tie_break.precedes, old precedes)
     and result.is_on_time()
   claim result.is_settled() and result.has_given_what_is_certain()
 
-  Nearest { state: State.new(gap), ties: TieBreak { precedes } }
+  Nearest { state: State.new(gap), tie_break: TieBreak { precedes } }
 }
 
 pub fn Nearest.promise(edit self, left: Promise, right: Promise) { @state.promise(left, right) }
@@ -90,7 +90,7 @@ fn Nearest.admit_right(edit self, take item: Item<K, R>) -> Id? {
   // Of two with the same key and time, every left item would choose the same one. Neither has been
   // chosen yet, because no answer is given while an item could still arrive to tie with it.
   other = twin else return id
-  is_better = @ties.precedes(@state.rights.item(id).value, @state.rights.item(other).value)
+  is_better = @tie_break.precedes(@state.rights.item(id).value, @state.rights.item(other).value)
   @state.release_right(if is_better { other } else { id })
   if is_better { id } else { none }
 }

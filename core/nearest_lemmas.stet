@@ -155,7 +155,7 @@ proof fn Nearest.gives_what_is_certain(self) {
 proof fn Nearest.stays_on_time_with_more_lefts(self, was: Nearest<K, L, R>) {
   spec id = was.state.lefts.seen.size
 
-  require identical(@ties, was.ties)
+  require identical(@tie_break, was.tie_break)
     and identical(@state.rights, was.state.rights)
     and @state.has_same_terms(was.state)
   require @state.lefts.differs_only_at(was.state.lefts, id)
@@ -243,10 +243,10 @@ proof fn Nearest.makes_way_for(self, item: Item<K, R>) {
 
   claim every key: K {
     every left: Int {
-      choose(@state.gap, @ties, rights, key, left)
+      choose(@state.gap, @tie_break, rights, key, left)
         == if is_candidate(@state.gap, key, left, item)
             and (@choice(key, left) is not some(best)
-              or wins(@ties, left, item, @state.rights.seen[best])) {
+              or wins(@tie_break, left, item, @state.rights.seen[best])) {
                 some(@state.rights.seen.size)
               } else {
                 @choice(key, left)
@@ -257,7 +257,7 @@ proof fn Nearest.makes_way_for(self, item: Item<K, R>) {
   // Those that have been answered keep theirs.
   claim every id, left in @state.lefts.seen {
     @state.lefts.held.has(id)
-      or choose(@state.gap, @ties, rights, left.key, left.time.micros())
+      or choose(@state.gap, @tie_break, rights, left.key, left.time.micros())
         == @choice(left.key, left.time.micros())
   }
 }

@@ -5,7 +5,7 @@ part of nearest
 pub spec fn Nearest.lists(self) -> Lists<K, L, R> {
   Lists {
     gap: @state.gap,
-    rule: :nearest(@ties),
+    rule: :nearest(@tie_break),
     lefts: @state.lefts.seen,
     rights: @state.rights.seen,
   }
@@ -13,7 +13,7 @@ pub spec fn Nearest.lists(self) -> Lists<K, L, R> {
 
 // The right item that a left item with this key and time would choose, of all that have arrived.
 spec fn Nearest.choice(self, key: K, left: Int) -> Int? {
-  choose(@state.gap, @ties, @state.rights.seen, key, left)
+  choose(@state.gap, @tie_break, @state.rights.seen, key, left)
 }
 
 // Whether each answer that's certain has been given once, and no other has been given.
@@ -218,7 +218,7 @@ spec fn Nearest.has_admitted(self, was: Nearest<K, L, R>) -> Bool {
   newest = was.state.rights.seen.size
   @state.rights.seen.size == newest + 1
     and @state.only_gained_right(was.state, @state.rights.seen[newest])
-    and identical(@ties, was.ties)
+    and identical(@tie_break, was.tie_break)
     and identical(@state.lefts, was.state.lefts)
     and (every id, entry in @state.rights.held {
       id == newest or identical(was.state.rights.held.get(id), some(entry))

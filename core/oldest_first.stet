@@ -8,8 +8,8 @@ import ./tie_break { TieBreak, can_sort }
 // Two lists of items in their order of arrival, and what puts each in order of time.
 pub spec data Lines<K: Key, L: Owned, R: Owned> {
   gap: Gap,
-  left_ties: TieBreak<L>,
-  right_ties: TieBreak<R>,
+  left_tie_break: TieBreak<L>,
+  right_tie_break: TieBreak<R>,
   lefts: List<Item<K, L>>,
   rights: List<Item<K, R>>,
 }
@@ -36,23 +36,23 @@ pub spec fn Lines.can_pair(self, left: Int, right: Int) -> Bool {
   0 <= left < @lefts.size and 0 <= right < @rights.size and fits(@gap, @lefts[left], @rights[right])
 }
 
-pub spec fn Lines.left_place(self, left: Int) -> Int { place(@left_ties, @lefts, left) }
+pub spec fn Lines.left_place(self, left: Int) -> Int { place(@left_tie_break, @lefts, left) }
 
-pub spec fn Lines.right_place(self, right: Int) -> Int { place(@right_ties, @rights, right) }
+pub spec fn Lines.right_place(self, right: Int) -> Int { place(@right_tie_break, @rights, right) }
 
 // An item's position once its list has been put in order.
-pub spec fn place<K, V: Owned>(ties: TieBreak<V>, items: [Item<K, V>], id: Int) -> Int {
+pub spec fn place<K, V: Owned>(tie_break: TieBreak<V>, items: [Item<K, V>], id: Int) -> Int {
   opaque
 
   claim result >= 0
 
-  range_list(0, items.size).count(other => goes_before(ties, items, other, id))
+  range_list(0, items.size).count(other => goes_before(tie_break, items, other, id))
 }
 
 // Whether the item at position a goes before the one at b: by time, then by value, and then by
 // order of arrival.
 pub spec fn goes_before<K, V: Owned>(
-  ties: TieBreak<V>,
+  tie_break: TieBreak<V>,
   items: [Item<K, V>],
   a: Int,
   b: Int,
@@ -60,34 +60,39 @@ pub spec fn goes_before<K, V: Owned>(
   if not (0 <= a < items.size and 0 <= b < items.size) { return false }
   (first, second) = (items[a], items[b])
   if first.time != second.time { return first.time < second.time }
-  ties.precedes(first.value, second.value)
-    or (not ties.precedes(second.value, first.value) and a < b)
+  tie_break.precedes(first.value, second.value)
+    or (not tie_break.precedes(second.value, first.value) and a < b)
 }
 
 // The same as `goes_before`, but it asks nothing of a comparison that can't sort.
-pub spec fn is_ahead<K, V: Owned>(ties: TieBreak<V>, items: [Item<K, V>], a: Int, b: Int) -> Bool {
-  not can_sort(ties) or goes_before(ties, items, a, b)
+pub spec fn is_ahead<K, V: Owned>(
+  tie_break: TieBreak<V>,
+  items: [Item<K, V>],
+  a: Int,
+  b: Int,
+) -> Bool {
+  not can_sort(tie_break) or goes_before(tie_break, items, a, b)
 }
 
 // An item that goes before another has an earlier place.
 pub proof fn places_follow_order<K, V: Owned>(
-  ties: TieBreak<V>,
+  tie_break: TieBreak<V>,
   items: [Item<K, V>],
   a: Int,
   b: Int,
 ) {
-  require can_sort(ties) and goes_before(ties, items, a, b)
-  claim place(ties, items, a) < place(ties, items, b)
+  require can_sort(tie_break) and goes_before(tie_break, items, a, b)
+  claim place(tie_break, items, a) < place(tie_break, items, b)
 
   prove every c: Int {
-    if goes_before(ties, items, c, a) { goes_before(ties, items, c, b) }
+    if goes_before(tie_break, items, c, a) { goes_before(tie_break, items, c, b) }
   }
 
   counts_more(
     range_list(0, items.size),
     a,
-    c => goes_before(ties, items, c, a),
-    c => goes_before(ties, items, c, b),
+    c => goes_before(tie_break, items, c, a),
+    c => goes_before(tie_break, items, c, b),
   )
 }
 

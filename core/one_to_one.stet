@@ -20,12 +20,12 @@ import ./promise { Promise, has_passed, may_bring }
 import ./shelf { Id, Shelf }
 import ./state { State }
 import ./tie_break { TieBreak }
-import ./ties { Ties, is_held_at }
+import ./tie_queues { TieQueues, is_held_at }
 
 pub type OneToOne<K: Key + Ordered + Copy + Owned, L: Copy + Owned, R: Copy + Owned> {
   pub readonly state: State<K, L, R>,
-  pub readonly left_ties: Ties<K, L>,
-  pub readonly right_ties: Ties<K, R>,
+  pub readonly left_queues: TieQueues<K, L>,
+  pub readonly right_queues: TieQueues<K, R>,
 }
   claim @pairs_each_item_once()
   claim @pairs_only_heads()
@@ -33,12 +33,13 @@ pub type OneToOne<K: Key + Ordered + Copy + Owned, L: Copy + Owned, R: Copy + Ow
   claim @skips_nobody()
   claim @lefts_have_deadlines()
   claim @rights_have_deadlines()
-  claim @left_ties.agrees_with(@state.lefts, none) and @left_ties.is_closed_by(@state.left_promise)
-  claim @right_ties.agrees_with(@state.rights, none)
-    and @right_ties.is_closed_by(@state.right_promise)
+  claim @left_queues.agrees_with(@state.lefts, none)
+    and @left_queues.is_closed_by(@state.left_promise)
+  claim @right_queues.agrees_with(@state.rights, none)
+    and @right_queues.is_closed_by(@state.right_promise)
   claim every method {
-    identical(@left_ties.order, old @left_ties.order)
-      and identical(@right_ties.order, old @right_ties.order)
+    identical(@left_queues.tie_break, old @left_queues.tie_break)
+      and identical(@right_queues.tie_break, old @right_queues.tie_break)
   }
   claim every pub method {
     if (old self).is_on_time() { @is_on_time() }
@@ -51,13 +52,13 @@ pub fn OneToOne.new(
 ) -> OneToOne<K, L, R> {
   claim result.state.is_new(gap) and result.is_on_time() and result.is_settled()
   claim result.has_given_what_is_certain()
-  claim identical(result.left_ties.order.precedes, old left_precedes)
-  claim identical(result.right_ties.order.precedes, old right_precedes)
+  claim identical(result.left_queues.tie_break.precedes, old left_precedes)
+  claim identical(result.right_queues.tie_break.precedes, old right_precedes)
 
   OneToOne {
     state: State.new(gap),
-    left_ties: Ties.new(left_precedes),
-    right_ties: Ties.new(right_precedes),
+    left_queues: TieQueues.new(left_precedes),
+    right_queues: TieQueues.new(right_precedes),
   }
 }
 
@@ -70,7 +71,7 @@ pub fn OneToOne.add_left(edit self, take item: Item<K, L>) {
   key = item.key
   deadline = right_times(@state.gap, item.time).last
   _ = @state.add_left(item, deadline)
-  proof @left_ties.agrees_after_add(old @state.lefts, @state.left_promise, old item, @state.lefts)
+  proof @left_queues.agrees_after_add(old @state.lefts, @state.left_promise, old item, @state.lefts)
   @answer_heads(key)
   proof @keeps_other_keys_on_time(old self, key)
 }
@@ -82,7 +83,7 @@ pub fn OneToOne.add_right(edit self, take item: Item<K, R>) {
   key = item.key
   deadline = left_times(@state.gap, item.time).last
   _ = @state.add_right(item, deadline)
-  proof @right_ties.agrees_after_add(
+  proof @right_queues.agrees_after_add(
     old @state.rights,
     @state.right_promise,
     old item,
@@ -145,7 +146,7 @@ fn OneToOne.review_left(edit self, id: Id) {
     @give_up_left(id)
   } else {
     @state.set_left_deadline(id, if has_passed(@state.right_promise, last) { none } else { last })
-    proof @left_ties.agrees_after_release(old @state.lefts, none, @state.lefts)
+    proof @left_queues.agrees_after_release(old @state.lefts, none, @state.lefts)
     prove @state.lefts.due_count(@state.right_promise)
       < (old @state).lefts.due_count(@state.right_promise)
     prove @state.left_has_chance(@state.lefts.seen[id])
@@ -169,7 +170,7 @@ fn OneToOne.review_right(edit self, id: Id) {
     @give_up_right(id)
   } else {
     @state.set_right_deadline(id, if has_passed(@state.left_promise, last) { none } else { last })
-    proof @right_ties.agrees_after_release(old @state.rights, none, @state.rights)
+    proof @right_queues.agrees_after_release(old @state.rights, none, @state.rights)
     prove @state.rights.due_count(@state.left_promise)
       < (old @state).rights.due_count(@state.left_promise)
     prove @state.right_has_chance(@state.rights.seen[id])
@@ -233,7 +234,7 @@ fn OneToOne.pair_if_certain(edit self, left: Id, right: Id) -> Bool {
     prove @state.lefts.seen[left].key == key
     prove differs_only_for(@state.lefts, old @state.lefts, key)
     prove @due_count() <= (old self).due_count()
-    proof @left_ties.agrees_after_release(old @state.lefts, none, @state.lefts)
+    proof @left_queues.agrees_after_release(old @state.lefts, none, @state.lefts)
     proof @is_on_time_if_heads_are(key, left, right)
     false
   } else if not has_passed(@state.left_promise, left_time.micros()) {
@@ -241,7 +242,7 @@ fn OneToOne.pair_if_certain(edit self, left: Id, right: Id) -> Bool {
     prove @state.rights.seen[right].key == key
     prove differs_only_for(@state.rights, old @state.rights, key)
     prove @due_count() <= (old self).due_count()
-    proof @right_ties.agrees_after_release(old @state.rights, none, @state.rights)
+    proof @right_queues.agrees_after_release(old @state.rights, none, @state.rights)
     proof @is_on_time_if_heads_are(key, left, right)
     false
   } else {
@@ -256,16 +257,16 @@ fn OneToOne.pair_heads(edit self, left_head: Id, right_head: Id) {
   claim @only_changed_key(old self, old @state.lefts.seen[left_head].key)
   claim @held_count() < (old self).held_count() and @due_count() <= (old self).due_count()
 
-  left = @left_ties.take_first(@state.lefts, left_head)
-  right = @right_ties.take_first(@state.rights, right_head)
-  proof leads_its_key(@left_ties.order, @state.lefts, left_head, left)
-  proof leads_its_key(@right_ties.order, @state.rights, right_head, right)
+  left = @left_queues.take_first(@state.lefts, left_head)
+  right = @right_queues.take_first(@state.rights, right_head)
+  proof leads_its_key(@left_queues.tie_break, @state.lefts, left_head, left)
+  proof leads_its_key(@right_queues.tie_break, @state.rights, right_head, right)
   prove @can_pair(left, right) and @is_past(left, right)
   @state.pair(left, right)
   @state.release_left(left)
   @state.release_right(right)
-  proof @left_ties.agrees_after_release(old @state.lefts, left, @state.lefts)
-  proof @right_ties.agrees_after_release(old @state.rights, right, @state.rights)
+  proof @left_queues.agrees_after_release(old @state.lefts, left, @state.lefts)
+  proof @right_queues.agrees_after_release(old @state.rights, right, @state.rights)
 
   // The type's claims hold again, since the only change is one more pair, whose items have left.
   prove @state.has_same_input(old @state)
@@ -344,9 +345,9 @@ fn OneToOne.give_up_left(edit self, id: Id) {
   claim @due_count()
     == (old self).due_count() - once_if((old @state).lefts.held[id].is_due(@state.right_promise))
 
-  @left_ties.forget(@state.lefts, id)
+  @left_queues.forget(@state.lefts, id)
   @state.release_left(id)
-  proof @left_ties.agrees_after_release(old @state.lefts, id, @state.lefts)
+  proof @left_queues.agrees_after_release(old @state.lefts, id, @state.lefts)
 }
 
 fn OneToOne.give_up_right(edit self, id: Id) {
@@ -356,7 +357,7 @@ fn OneToOne.give_up_right(edit self, id: Id) {
   claim @due_count()
     == (old self).due_count() - once_if((old @state).rights.held[id].is_due(@state.left_promise))
 
-  @right_ties.forget(@state.rights, id)
+  @right_queues.forget(@state.rights, id)
   @state.release_right(id)
-  proof @right_ties.agrees_after_release(old @state.rights, id, @state.rights)
+  proof @right_queues.agrees_after_release(old @state.rights, id, @state.rights)
 }

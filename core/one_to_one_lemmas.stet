@@ -185,7 +185,7 @@ proof fn OneToOne.leaves_no_older_item(self) {
 
 // An item that ties with the earliest and is ahead of the others that do is first of all.
 proof fn leads_its_key<K: Key + Ordered + Copy + Owned, V: Owned>(
-  order: TieBreak<V>,
+  tie_break: TieBreak<V>,
   shelf: Shelf<K, V>,
   head: Id,
   first: Id,
@@ -198,14 +198,14 @@ proof fn leads_its_key<K: Key + Ordered + Copy + Owned, V: Owned>(
     and is_held_at(shelf, first, item.key, item.time.micros())
   require every other: Id {
     if other != first and is_held_at(shelf, other, item.key, item.time.micros()) {
-      is_ahead(order, shelf.seen, first, other)
+      is_ahead(tie_break, shelf.seen, first, other)
     }
   }
 
   claim holds_none_before(shelf, shelf.seen[first])
   claim every id, other in shelf.seen {
     if id != first and shelf.held.has(id) and other.key == item.key {
-      is_ahead(order, shelf.seen, first, id)
+      is_ahead(tie_break, shelf.seen, first, id)
     }
   }
 }
@@ -255,21 +255,21 @@ proof fn OneToOne.agrees_with_complete_join(self, left: Int, right: Int) {
     prove @is_decided(left, right) by { unfold @skips_nobody() }
     prove every other: Int {
       if @state.times_paired(other, right) > 0
-          and is_ahead(lines.left_ties, lines.lefts, other, left) {
+          and is_ahead(lines.left_tie_break, lines.lefts, other, left) {
         lines.left_place(other) < lines.left_place(left) and lines.takes(other, right)
       }
     } by {
-      places_follow_order(lines.left_ties, lines.lefts, other, left)
+      places_follow_order(lines.left_tie_break, lines.lefts, other, left)
       @agrees_with_complete_join(other, right)
     }
 
     prove every other: Int {
       if @state.times_paired(left, other) > 0
-          and is_ahead(lines.right_ties, lines.rights, other, right) {
+          and is_ahead(lines.right_tie_break, lines.rights, other, right) {
         lines.right_place(other) < lines.right_place(right) and lines.takes(left, other)
       }
     } by {
-      places_follow_order(lines.right_ties, lines.rights, other, right)
+      places_follow_order(lines.right_tie_break, lines.rights, other, right)
       @agrees_with_complete_join(left, other)
     }
   }

@@ -5,14 +5,14 @@ part of one_to_one
 pub spec fn OneToOne.lists(self) -> Lists<K, L, R> {
   Lists {
     gap: @state.gap,
-    rule: :one_to_one(@left_ties.order, @right_ties.order),
+    rule: :one_to_one(@left_queues.tie_break, @right_queues.tie_break),
     lefts: @state.lefts.seen,
     rights: @state.rights.seen,
   }
 }
 
 spec fn OneToOne.lines(self) -> Lines<K, L, R> {
-  @lists().lines(@left_ties.order, @right_ties.order)
+  @lists().lines(@left_queues.tie_break, @right_queues.tie_break)
 }
 
 // Whether each answer that's certain has been given once, and no other has been given.
@@ -178,11 +178,11 @@ spec fn OneToOne.is_decided(self, left: Int, right: Int) -> Bool {
   @state.times_paired(left, right) > 0
     or (any other: Int {
       @state.times_paired(left, other) > 0
-        and is_ahead(@right_ties.order, @state.rights.seen, other, right)
+        and is_ahead(@right_queues.tie_break, @state.rights.seen, other, right)
     })
     or any other: Int {
       @state.times_paired(other, right) > 0
-        and is_ahead(@left_ties.order, @state.lefts.seen, other, left)
+        and is_ahead(@left_queues.tie_break, @state.lefts.seen, other, left)
     }
 }
 

@@ -10,21 +10,21 @@ import ./promise { Promise, may_bring }
 import ./shelf { Id, Shelf }
 import ./tie_break { TieBreak, can_sort }
 
-pub type Ties<K: Key + Ordered + Copy + Owned, V: Copy + Owned> {
-  pub readonly order: TieBreak<V>,
+pub type TieQueues<K: Key + Ordered + Copy + Owned, V: Copy + Owned> {
+  pub readonly tie_break: TieBreak<V>,
   // The items that are still waiting at each key and time that's been sorted. The next one is last.
   queues: Map<(K, Int), List<Id>>,
 }
 
-pub fn Ties.new(take precedes: fn(V, V) -> Bool) -> Ties<K, V> {
-  claim identical(result.order.precedes, old precedes) and result.is_empty()
+pub fn TieQueues.new(take precedes: fn(V, V) -> Bool) -> TieQueues<K, V> {
+  claim identical(result.tie_break.precedes, old precedes) and result.is_empty()
 
-  Ties { order: TieBreak { precedes }, queues: Map() }
+  TieQueues { tie_break: TieBreak { precedes }, queues: Map() }
 }
 
 // Returns the first of the held items that have the same key and time as this one. The caller has
 // to release it.
-internal fn Ties.take_first(edit self, shelf: Shelf<K, V>, id: Id) -> Id {
+internal fn TieQueues.take_first(edit self, shelf: Shelf<K, V>, id: Id) -> Id {
   proved require shelf.held.has(id) and @agrees_with(shelf, none)
 
   spec key = shelf.seen[id].key
@@ -33,11 +33,11 @@ internal fn Ties.take_first(edit self, shelf: Shelf<K, V>, id: Id) -> Id {
   claim is_held_at(shelf, result, key, time)
   claim every other: Id {
     if other != result and is_held_at(shelf, other, key, time) {
-      is_ahead(@order, shelf.seen, result, other)
+      is_ahead(@tie_break, shelf.seen, result, other)
     }
   }
 
-  claim @agrees_with(shelf, result) and identical(@order, old @order)
+  claim @agrees_with(shelf, result) and identical(@tie_break, old @tie_break)
   claim every promise: Promise {
     if (old self).is_closed_by(promise) and not may_bring(promise, time) { @is_closed_by(promise) }
   }
@@ -52,9 +52,9 @@ internal fn Ties.take_first(edit self, shelf: Shelf<K, V>, id: Id) -> Id {
 
 // Call this before an item is released out of turn. That only happens if it's unmatched, and then
 // so are all that tie with it.
-internal fn Ties.forget(edit self, shelf: Shelf<K, V>, id: Id) {
+internal fn TieQueues.forget(edit self, shelf: Shelf<K, V>, id: Id) {
   proved require shelf.held.has(id) and @agrees_with(shelf, none)
-  claim @agrees_with(shelf, id) and identical(@order, old @order)
+  claim @agrees_with(shelf, id) and identical(@tie_break, old @tie_break)
   claim every promise: Promise {
     if (old self).is_closed_by(promise) { @is_closed_by(promise) }
   }
@@ -63,8 +63,8 @@ internal fn Ties.forget(edit self, shelf: Shelf<K, V>, id: Id) {
   _ = @queues.swap_remove((item.key, item.time.micros()))
 }
 
-fn Ties.sorted_queue(self, shelf: Shelf<K, V>, key: K, time: Moment) -> List<Id> {
-  claim is_queue(@order, result, shelf, key, time.micros(), none)
+fn TieQueues.sorted_queue(self, shelf: Shelf<K, V>, key: K, time: Moment) -> List<Id> {
+  claim is_queue(@tie_break, result, shelf, key, time.micros(), none)
 
   ids = shelf.all_in(key, Span { first: time.micros(), last: time.micros() })
   if ids.size == 1 { return ids }
@@ -72,7 +72,7 @@ fn Ties.sorted_queue(self, shelf: Shelf<K, V>, key: K, time: Moment) -> List<Id>
   // The values are copied so that a comparison needs no lookups.
   var tied = ids.map(id => (id, copy shelf.item(id).value))
   prove tied.size == ids.size and every i in 0..ids.size { tied[i].0 == ids[i] }
-  tied.sort_with((a, b) => goes_first(@order, b, a))
+  tied.sort_with((a, b) => goes_first(@tie_break, b, a))
   prove every entry in tied {
     is_held_at(shelf, entry.0, key, time.micros()) and identical(entry.1, shelf.seen[entry.0].value)
   }
@@ -81,7 +81,7 @@ fn Ties.sorted_queue(self, shelf: Shelf<K, V>, key: K, time: Moment) -> List<Id>
     every j in 0..i { tied[i].0 != tied[j].0 }
   }
 
-  prove if can_sort(@order) { tied.sorted((a, b) => goes_first(@order, b, a)) }
+  prove if can_sort(@tie_break) { tied.sorted((a, b) => goes_first(@tie_break, b, a)) }
   queue = tied.map(entry => entry.0)
   prove queue.size == tied.size and every i in 0..queue.size { queue[i] == tied[i].0 }
   prove every id in ids { queue.has(id) }
@@ -89,29 +89,29 @@ fn Ties.sorted_queue(self, shelf: Shelf<K, V>, key: K, time: Moment) -> List<Id>
 }
 
 // If the comparison prefers neither value, the first to arrive goes first.
-fn goes_first<V: Owned>(order: TieBreak<V>, a: (Id, V), b: (Id, V)) -> Bool {
-  if a.0 < b.0 { not order.precedes(b.1, a.1) } else { order.precedes(a.1, b.1) }
+fn goes_first<V: Owned>(tie_break: TieBreak<V>, a: (Id, V), b: (Id, V)) -> Bool {
+  if a.0 < b.0 { not tie_break.precedes(b.1, a.1) } else { tie_break.precedes(a.1, b.1) }
 }
 
 // The rest of this file is for the claims.
 
-pub spec fn Ties.is_empty(self) -> Bool { @queues.is_empty() }
+pub spec fn TieQueues.is_empty(self) -> Bool { @queues.is_empty() }
 
 // Whether each queue has just the held items with its key and time, but for one that's leaving.
-pub spec fn Ties.agrees_with(self, shelf: Shelf<K, V>, leaving: Id?) -> Bool {
+pub spec fn TieQueues.agrees_with(self, shelf: Shelf<K, V>, leaving: Id?) -> Bool {
   opaque
   every place, queue in @queues {
-    queue.size > 0 and is_queue(@order, queue, shelf, place.0, place.1, leaving)
+    queue.size > 0 and is_queue(@tie_break, queue, shelf, place.0, place.1, leaving)
   }
 }
 
 // Whether no item can come that belongs in one of the queues.
-pub spec fn Ties.is_closed_by(self, promise: Promise) -> Bool {
+pub spec fn TieQueues.is_closed_by(self, promise: Promise) -> Bool {
   every place, _ in @queues { not may_bring(promise, place.1) }
 }
 
 spec fn is_queue<K: Key + Ordered + Copy + Owned, V: Owned>(
-  order: TieBreak<V>,
+  tie_break: TieBreak<V>,
   queue: [Id],
   shelf: Shelf<K, V>,
   key: K,
@@ -124,7 +124,7 @@ spec fn is_queue<K: Key + Ordered + Copy + Owned, V: Owned>(
     })
     and every i in 0..queue.size {
       every j in 0..i {
-        queue[i] != queue[j] and is_ahead(order, shelf.seen, queue[i], queue[j])
+        queue[i] != queue[j] and is_ahead(tie_break, shelf.seen, queue[i], queue[j])
       }
     }
 }
@@ -139,14 +139,19 @@ pub spec fn is_held_at<K: Key + Ordered + Copy + Owned, V: Owned>(
 }
 
 // The queues are still right once the item that's leaving has left.
-pub proof fn Ties.agrees_after_release(self, was: Shelf<K, V>, leaving: Id?, shelf: Shelf<K, V>) {
+pub proof fn TieQueues.agrees_after_release(
+  self,
+  was: Shelf<K, V>,
+  leaving: Id?,
+  shelf: Shelf<K, V>,
+) {
   require @agrees_with(was, leaving) and identical(shelf.seen, was.seen)
   require every id: Id { shelf.held.has(id) == (id != leaving and was.held.has(id)) }
   claim @agrees_with(shelf, none)
 }
 
 // An item that keeps its stream's promise belongs in none of the queues.
-pub proof fn Ties.agrees_after_add(
+pub proof fn TieQueues.agrees_after_add(
   self,
   was: Shelf<K, V>,
   promise: Promise,
