@@ -4,7 +4,7 @@
 import ./gap { Gap, allows }
 import ./items { Answer, Item, Outcome, once_if, stands_for }
 import ./nearness { prefers }
-import ./oldest_first { Lines }
+import ./oldest_first { place }
 import ./tie_break { TieBreak, can_sort, decides_every_tie, is_order }
 
 // A kind of join, and what decides its ties.
@@ -64,17 +64,39 @@ pub spec fn Lists.are_partners(self, left: Int, right: Int) -> Bool {
   match @rule {
     :all_pairs => fits(@gap, item, @rights[right])
     :nearest(tie_break) => choose(@gap, tie_break, @rights, item.key, item.time.micros()) == right
-    :one_to_one(left_tie_break, right_tie_break) =>
-      @lines(left_tie_break, right_tie_break).takes(left, right)
+    :one_to_one(_, _) => @takes(left, right)
   }
 }
 
-pub spec fn Lists.lines(
-  self,
-  left_tie_break: TieBreak<L>,
-  right_tie_break: TieBreak<R>,
-) -> Lines<K, L, R> {
-  Lines { gap: @gap, left_tie_break, right_tie_break, lefts: @lefts, rights: @rights }
+// Whether a left item takes a right item in a one-to-one join. It does if they fit, no earlier left
+// item has taken this right item, and it doesn't take an earlier one.
+pub spec fn Lists.takes(self, left: Int, right: Int) -> Bool {
+  opaque
+
+  decreases @left_place(left) + @right_place(right)
+
+  claim if result { @can_pair(left, right) }
+
+  @can_pair(left, right)
+    and not (any other in 0..@lefts.size {
+      @left_place(other) < @left_place(left) and @takes(other, right)
+    })
+    and not any other in 0..@rights.size {
+      @right_place(other) < @right_place(right) and @takes(left, other)
+    }
+}
+
+pub spec fn Lists.can_pair(self, left: Int, right: Int) -> Bool {
+  0 <= left < @lefts.size and 0 <= right < @rights.size and fits(@gap, @lefts[left], @rights[right])
+}
+
+// An item's position once its list is in order. Only a one-to-one join's rule reorders the lists.
+pub spec fn Lists.left_place(self, left: Int) -> Int {
+  if @rule is :one_to_one(tie_break, _) { place(tie_break, @lefts, left) } else { left }
+}
+
+pub spec fn Lists.right_place(self, right: Int) -> Int {
+  if @rule is :one_to_one(_, tie_break) { place(tie_break, @rights, right) } else { right }
 }
 
 // The position of the right item that's nearest to a left item with this key and time. It goes

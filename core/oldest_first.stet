@@ -1,44 +1,7 @@
-// Who pairs with whom in a one-to-one join of two complete lists. None of this is compiled.
+// The order in which a one-to-one join goes through a complete list. None of this is compiled.
 
-import ./complete_join { fits }
-import ./gap { Gap }
 import ./items { Item, once_if }
 import ./tie_break { TieBreak, can_sort }
-
-// Two lists of items in their order of arrival, and what puts each in order of time.
-pub spec data Lines<K: Key, L: Owned, R: Owned> {
-  gap: Gap,
-  left_tie_break: TieBreak<L>,
-  right_tie_break: TieBreak<R>,
-  lefts: List<Item<K, L>>,
-  rights: List<Item<K, R>>,
-}
-
-// Whether a left item takes a right item. It does if they fit, no earlier left item has taken this
-// right item, and it doesn't take an earlier one.
-pub spec fn Lines.takes(self, left: Int, right: Int) -> Bool {
-  opaque
-
-  decreases @left_place(left) + @right_place(right)
-
-  claim if result { @can_pair(left, right) }
-
-  @can_pair(left, right)
-    and not (any other in 0..@lefts.size {
-      @left_place(other) < @left_place(left) and @takes(other, right)
-    })
-    and not any other in 0..@rights.size {
-      @right_place(other) < @right_place(right) and @takes(left, other)
-    }
-}
-
-pub spec fn Lines.can_pair(self, left: Int, right: Int) -> Bool {
-  0 <= left < @lefts.size and 0 <= right < @rights.size and fits(@gap, @lefts[left], @rights[right])
-}
-
-pub spec fn Lines.left_place(self, left: Int) -> Int { place(@left_tie_break, @lefts, left) }
-
-pub spec fn Lines.right_place(self, right: Int) -> Int { place(@right_tie_break, @rights, right) }
 
 // An item's position once its list has been put in order.
 pub spec fn place<K, V: Owned>(tie_break: TieBreak<V>, items: [Item<K, V>], id: Int) -> Int {

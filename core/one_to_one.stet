@@ -15,7 +15,7 @@ part one_to_one_terms, one_to_one_lemmas
 import ./complete_join { Lists, fits }
 import ./gap { Gap, all_time, left_times, right_times }
 import ./items { Answer, Item, Outcome, once_if, stands_for }
-import ./oldest_first { Lines, is_ahead, places_follow_order }
+import ./oldest_first { is_ahead, places_follow_order }
 import ./promise { Promise, has_passed, may_bring }
 import ./shelf { Id, Shelf }
 import ./state { State }

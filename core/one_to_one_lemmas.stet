@@ -228,25 +228,25 @@ proof fn OneToOne.given_is_final(self, answer: Answer, outcome: Outcome<K, L, R>
 // The proof goes through the items in order.
 proof fn OneToOne.agrees_with_complete_join(self, left: Int, right: Int) {
   require @lists().rule.is_usable() and @can_pair(left, right) and not @are_candidates(left, right)
-  claim @lines().takes(left, right) == (@state.times_paired(left, right) > 0)
-  decreases @lines().left_place(left) + @lines().right_place(right)
+  claim @lists().takes(left, right) == (@state.times_paired(left, right) > 0)
+  decreases @lists().left_place(left) + @lists().right_place(right)
 
-  lines = @lines()
-  unfold lines.takes(left, right)
+  lists = @lists()
+  unfold lists.takes(left, right)
   unfold @pairs_each_item_once()
   unfold @pairs_only_heads()
   if @state.times_paired(left, right) > 0 {
-    prove every other in 0..lines.lefts.size {
-      if lines.left_place(other) < lines.left_place(left) and @can_pair(other, right) {
-        not lines.takes(other, right)
+    prove every other in 0..lists.lefts.size {
+      if lists.left_place(other) < lists.left_place(left) and @can_pair(other, right) {
+        not lists.takes(other, right)
       }
     } by {
       @agrees_with_complete_join(other, right)
     }
 
-    prove every other in 0..lines.rights.size {
-      if lines.right_place(other) < lines.right_place(right) and @can_pair(left, other) {
-        not lines.takes(left, other)
+    prove every other in 0..lists.rights.size {
+      if lists.right_place(other) < lists.right_place(right) and @can_pair(left, other) {
+        not lists.takes(left, other)
       }
     } by {
       @agrees_with_complete_join(left, other)
@@ -255,21 +255,21 @@ proof fn OneToOne.agrees_with_complete_join(self, left: Int, right: Int) {
     prove @is_decided(left, right) by { unfold @skips_nobody() }
     prove every other: Int {
       if @state.times_paired(other, right) > 0
-          and is_ahead(lines.left_tie_break, lines.lefts, other, left) {
-        lines.left_place(other) < lines.left_place(left) and lines.takes(other, right)
+          and is_ahead(@left_queues.tie_break, lists.lefts, other, left) {
+        lists.left_place(other) < lists.left_place(left) and lists.takes(other, right)
       }
     } by {
-      places_follow_order(lines.left_tie_break, lines.lefts, other, left)
+      places_follow_order(@left_queues.tie_break, lists.lefts, other, left)
       @agrees_with_complete_join(other, right)
     }
 
     prove every other: Int {
       if @state.times_paired(left, other) > 0
-          and is_ahead(lines.right_tie_break, lines.rights, other, right) {
-        lines.right_place(other) < lines.right_place(right) and lines.takes(left, other)
+          and is_ahead(@right_queues.tie_break, lists.rights, other, right) {
+        lists.right_place(other) < lists.right_place(right) and lists.takes(left, other)
       }
     } by {
-      places_follow_order(lines.right_tie_break, lines.rights, other, right)
+      places_follow_order(@right_queues.tie_break, lists.rights, other, right)
       @agrees_with_complete_join(left, other)
     }
   }
@@ -293,7 +293,7 @@ proof fn OneToOne.pairs_what_is_certain(self) {
   prove every left: Int {
     every right: Int {
       if @can_pair(left, right) and not @are_candidates(left, right) {
-        @lines().takes(left, right) == (@state.times_paired(left, right) > 0)
+        @lists().takes(left, right) == (@state.times_paired(left, right) > 0)
       }
     }
   } by {

@@ -11,10 +11,6 @@ pub spec fn OneToOne.lists(self) -> Lists<K, L, R> {
   }
 }
 
-spec fn OneToOne.lines(self) -> Lines<K, L, R> {
-  @lists().lines(@left_queues.tie_break, @right_queues.tie_break)
-}
-
 // Whether each answer that's certain has been given once, and no other has been given.
 pub spec fn OneToOne.has_given_what_is_certain(self) -> Bool {
   not @lists().rule.is_usable()
@@ -92,7 +88,7 @@ pub spec fn OneToOne.is_final(self, outcome: Outcome<K, L, R>) -> Bool {
 }
 
 // Whether two items have the same key and are within the gap.
-spec fn OneToOne.can_pair(self, left: Int, right: Int) -> Bool { @lines().can_pair(left, right) }
+spec fn OneToOne.can_pair(self, left: Int, right: Int) -> Bool { @lists().can_pair(left, right) }
 
 // Whether each stream's promise has passed its own item.
 spec fn OneToOne.is_past(self, left: Int, right: Int) -> Bool {
