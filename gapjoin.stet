@@ -371,10 +371,12 @@ pub fn Join.left_promise(self) -> Promise { @state().left_promise }
 // The strongest promise that the right stream has made, by hand or by a lag.
 pub fn Join.right_promise(self) -> Promise { @state().right_promise }
 
-// How many left items are held. If this keeps growing, the right stream's promises have stalled.
+// How many left items are held. If this keeps growing, the right stream's promises have stalled, or
+// in a one-to-one join either stream's, since a pair waits for both.
 pub fn Join.held_left(self) -> Size { @state().lefts.held.size }
 
-// How many right items are held.
+// How many right items are held. If this keeps growing, the left stream's promises have stalled, or
+// in a nearest or a one-to-one join either stream's.
 pub fn Join.held_right(self) -> Size { @state().rights.held.size }
 
 fn is_less<R: Ordered>(a: R, b: R) -> Bool { a < b }

@@ -124,7 +124,7 @@ proof fn Nearest.settles_when_nothing_is_due(self) {
   claim @is_settled()
 
   prove every _, entry in @state.lefts.held {
-    @lefts_are_on_time(entry.item.key) and @left_has_chance(entry.item)
+    @lefts_are_on_time(entry.item.key) and @choice_may_change(entry.item)
   }
 }
 

@@ -27,9 +27,9 @@ pub spec fn Nearest.is_complete_if_ended(self) -> Bool {
 
 // Whether the items that are held are exactly those that can still matter.
 pub spec fn Nearest.is_settled(self) -> Bool {
-  (every id, left in @state.lefts.seen { @state.lefts.held.has(id) == @left_has_chance(left) })
+  (every id, left in @state.lefts.seen { @state.lefts.held.has(id) == @choice_may_change(left) })
     and every id, _ in @state.rights.seen {
-      @state.rights.held.has(id) == (@right_has_chance(id) or @is_chosen_by_held(id))
+      @state.rights.held.has(id) == (@may_yet_be_chosen(id) or @is_chosen_by_held(id))
     }
 }
 
@@ -41,13 +41,13 @@ spec fn Nearest.is_chosen_by_held(self, right: Int) -> Bool {
 // Whether the join of the lists so far has this answer, and no item can come that would change it.
 pub spec fn Nearest.is_certain(self, answer: Answer) -> Bool {
   @lists().has(answer) and match answer {
-    :pair(left, _) | :unmatched_left(left) => not @left_has_chance(@state.lefts.seen[left])
-    :unmatched_right(right) => not @right_has_chance(right)
+    :pair(left, _) | :unmatched_left(left) => not @choice_may_change(@state.lefts.seen[left])
+    :unmatched_right(right) => not @may_yet_be_chosen(right)
   }
 }
 
 // Whether a right item could still come that would change this item's choice.
-spec fn Nearest.left_has_chance(self, left: Item<K, L>) -> Bool {
+spec fn Nearest.choice_may_change(self, left: Item<K, L>) -> Bool {
   opaque
 
   claim result == may_bring(@state.right_promise, @last_chance(left.key, left.time))
@@ -60,7 +60,7 @@ spec fn Nearest.left_has_chance(self, left: Item<K, L>) -> Bool {
 }
 
 // Whether a left item could still come that would choose this one.
-spec fn Nearest.right_has_chance(self, right: Int) -> Bool {
+spec fn Nearest.may_yet_be_chosen(self, right: Int) -> Bool {
   require 0 <= right < @state.rights.seen.size
 
   any left: Int {

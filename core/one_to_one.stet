@@ -146,7 +146,7 @@ fn OneToOne.review_left(edit self, id: Id) {
     @give_up_left(id)
   } else {
     @state.set_left_deadline(id, if has_passed(@state.right_promise, last) { none } else { last })
-    proof @left_queues.agrees_after_release(old @state.lefts, none, @state.lefts)
+    proof @left_queues.agrees_after_new_deadline(old @state.lefts, @state.lefts)
     prove @state.lefts.due_count(@state.right_promise)
       < (old @state).lefts.due_count(@state.right_promise)
     prove @state.left_has_chance(@state.lefts.seen[id])
@@ -170,7 +170,7 @@ fn OneToOne.review_right(edit self, id: Id) {
     @give_up_right(id)
   } else {
     @state.set_right_deadline(id, if has_passed(@state.left_promise, last) { none } else { last })
-    proof @right_queues.agrees_after_release(old @state.rights, none, @state.rights)
+    proof @right_queues.agrees_after_new_deadline(old @state.rights, @state.rights)
     prove @state.rights.due_count(@state.left_promise)
       < (old @state).rights.due_count(@state.left_promise)
     prove @state.right_has_chance(@state.rights.seen[id])
@@ -234,7 +234,7 @@ fn OneToOne.pair_if_certain(edit self, left: Id, right: Id) -> Bool {
     prove @state.lefts.seen[left].key == key
     prove differs_only_for(@state.lefts, old @state.lefts, key)
     prove @due_count() <= (old self).due_count()
-    proof @left_queues.agrees_after_release(old @state.lefts, none, @state.lefts)
+    proof @left_queues.agrees_after_new_deadline(old @state.lefts, @state.lefts)
     proof @is_on_time_if_heads_are(key, left, right)
     false
   } else if not has_passed(@state.left_promise, left_time.micros()) {
@@ -242,7 +242,7 @@ fn OneToOne.pair_if_certain(edit self, left: Id, right: Id) -> Bool {
     prove @state.rights.seen[right].key == key
     prove differs_only_for(@state.rights, old @state.rights, key)
     prove @due_count() <= (old self).due_count()
-    proof @right_queues.agrees_after_release(old @state.rights, none, @state.rights)
+    proof @right_queues.agrees_after_new_deadline(old @state.rights, @state.rights)
     proof @is_on_time_if_heads_are(key, left, right)
     false
   } else {

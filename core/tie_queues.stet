@@ -139,14 +139,16 @@ pub spec fn is_held_at<K: Key + Ordered + Copy + Owned, V: Owned>(
 }
 
 // The queues are still right once the item that's leaving has left.
-pub proof fn TieQueues.agrees_after_release(
-  self,
-  was: Shelf<K, V>,
-  leaving: Id?,
-  shelf: Shelf<K, V>,
-) {
-  require @agrees_with(was, leaving) and identical(shelf.seen, was.seen)
-  require every id: Id { shelf.held.has(id) == (id != leaving and was.held.has(id)) }
+pub proof fn TieQueues.agrees_after_release(self, was: Shelf<K, V>, gone: Id, shelf: Shelf<K, V>) {
+  require @agrees_with(was, gone) and identical(shelf.seen, was.seen)
+  require every id: Id { shelf.held.has(id) == (id != gone and was.held.has(id)) }
+  claim @agrees_with(shelf, none)
+}
+
+// The queues only depend on which items are held, and not on their deadlines.
+pub proof fn TieQueues.agrees_after_new_deadline(self, was: Shelf<K, V>, shelf: Shelf<K, V>) {
+  require @agrees_with(was, none) and identical(shelf.seen, was.seen)
+  require every id: Id { shelf.held.has(id) == was.held.has(id) }
   claim @agrees_with(shelf, none)
 }
 
