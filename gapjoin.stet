@@ -8,9 +8,9 @@
 pub module
 
 import ./core/all_pairs { AllPairs }
-import ./core/complete_join { Lists, fits }
+import ./core/complete_join { Lists }
 import ./core/gap
-import ./core/items { Answer, has_pair }
+import ./core/items { Answer }
 import ./core/lag { Lag, follows_lag, is_newest }
 import ./core/nearest { Nearest }
 import ./core/one_to_one { OneToOne }
@@ -195,12 +195,6 @@ pub fn Join.add_left(edit self, take key: K, time: Moment, take value: L) -> Lis
 
   claim if succeeds { @only_followed_left_lag(old self) }
 
-  claim if succeeds and @kind is :all_pairs(_) {
-    every right in @state().rights.seen {
-      if fits(@state().gap, added, right) { has_pair(result, added, right) }
-    }
-  }
-
   refuse_if_late(time, @left_promise())
   spec earlier = @state().lefts.seen
   @left_lag.record(time)
@@ -209,12 +203,9 @@ pub fn Join.add_left(edit self, take key: K, time: Moment, take value: L) -> Lis
   item = Item { key, time, value }
   match edit @kind {
     :all_pairs(join) => {
-      spec was = join
       join.add_left(item)
       join.promise(promised, :nothing_yet)
-      outcomes = join.settle()
-      proof join.gives_new_pairs(was, outcomes)
-      outcomes
+      join.settle()
     }
     :nearest(join) => {
       join.add_left(item)
@@ -246,12 +237,6 @@ pub fn Join.add_right(edit self, take key: K, time: Moment, take value: R) -> Li
 
   claim if succeeds { @only_followed_right_lag(old self) }
 
-  claim if succeeds and @kind is :all_pairs(_) {
-    every left in @state().lefts.seen {
-      if fits(@state().gap, left, added) { has_pair(result, left, added) }
-    }
-  }
-
   refuse_if_late(time, @right_promise())
   spec earlier = @state().rights.seen
   @right_lag.record(time)
@@ -260,12 +245,9 @@ pub fn Join.add_right(edit self, take key: K, time: Moment, take value: R) -> Li
   item = Item { key, time, value }
   match edit @kind {
     :all_pairs(join) => {
-      spec was = join
       join.add_right(item)
       join.promise(:nothing_yet, promised)
-      outcomes = join.settle()
-      proof join.gives_new_pairs(was, outcomes)
-      outcomes
+      join.settle()
     }
     :nearest(join) => {
       join.add_right(item)

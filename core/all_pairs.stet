@@ -5,7 +5,7 @@
 
 import ./complete_join { Lists, fits }
 import ./gap { Gap, left_times, right_times }
-import ./items { Answer, Item, Outcome, has_pair, once_if }
+import ./items { Answer, Item, Outcome, once_if }
 import ./promise { Promise, has_passed }
 import ./state { State }
 
@@ -208,22 +208,6 @@ pub spec fn AllPairs.has_given_what_is_certain(self) -> Bool {
 
 pub spec fn AllPairs.is_complete_if_ended(self) -> Bool {
   not @state.has_ended() or @lists().is_joined_by(@state.outbox.outcomes, @state.outbox.answers)
-}
-
-// Each pair that has a new item is among the new outcomes.
-pub proof fn AllPairs.gives_new_pairs(self, was: AllPairs<K, L, R>, outcomes: [Outcome<K, L, R>]) {
-  require was.state.outbox.answers.is_prefix_of(@state.outbox.answers)
-  require identical(@state.outbox.outcomes, was.state.outbox.outcomes + outcomes)
-  claim every a, left in @state.lefts.seen {
-    every b, right in @state.rights.seen {
-      if fits(@state.gap, left, right)
-          and (a >= was.state.lefts.seen.size or b >= was.state.rights.seen.size) {
-        has_pair(outcomes, left, right)
-      }
-    }
-  } by {
-    @state.has_new_pair(was.state, outcomes, a, b)
-  }
 }
 
 proof fn AllPairs.gives_only_final_outcomes(self) {

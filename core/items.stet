@@ -35,14 +35,3 @@ pub spec fn stands_for<K, L, R>(
 pub spec fn is_at<K, V>(items: [Item<K, V>], position: Int, item: Item<K, V>) -> Bool {
   0 <= position < items.size and identical(items[position], item)
 }
-
-// Whether these two items are reported as a pair.
-pub spec fn has_pair<K, L, R>(
-  outcomes: [Outcome<K, L, R>],
-  left: Item<K, L>,
-  right: Item<K, R>,
-) -> Bool {
-  any outcome in outcomes {
-    outcome is :pair(a, b) and identical(a, left) and identical(b, right)
-  }
-}

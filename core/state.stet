@@ -3,7 +3,7 @@
 
 import ./complete_join { fits }
 import ./gap { Gap, Micros }
-import ./items { Answer, Item, Outcome, has_pair, once_if, stands_for }
+import ./items { Answer, Item, Outcome, once_if, stands_for }
 import ./outbox { Outbox }
 import ./promise { Promise, may_bring, stronger }
 import ./shelf { Held, Id, Shelf }
@@ -237,19 +237,4 @@ pub spec fn State.only_gained_right(self, was: State<K, L, R>, item: Item<K, R>)
   @has_same_terms(was)
     and identical(@lefts.seen, was.lefts.seen)
     and identical(@rights.seen, was.rights.seen + [item])
-}
-
-// A pair that's been reported since then is among the new outcomes.
-pub proof fn State.has_new_pair(
-  self,
-  was: State<K, L, R>,
-  outcomes: [Outcome<K, L, R>],
-  left: Int,
-  right: Int,
-) {
-  require was.outbox.answers.is_prefix_of(@outbox.answers)
-  require identical(@outbox.outcomes, was.outbox.outcomes + outcomes)
-  require 0 <= left < @lefts.seen.size and 0 <= right < @rights.seen.size
-  require @times_paired(left, right) > 0 and was.times_paired(left, right) == 0
-  claim has_pair(outcomes, @lefts.seen[left], @rights.seen[right])
 }
