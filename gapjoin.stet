@@ -199,25 +199,8 @@ pub fn Join.add_left(edit self, take key: K, time: Moment, take value: L) -> Lis
   spec earlier = @state().lefts.seen
   @left_lag.record(time)
   proof @left_lag.speaks_for_all(earlier + [added], (old self).left_promise())
-  promised = @left_lag.promise()
-  item = Item { key, time, value }
-  match edit @kind {
-    :all_pairs(join) => {
-      join.add_left(item)
-      join.promise(promised, :nothing_yet)
-      join.settle()
-    }
-    :nearest(join) => {
-      join.add_left(item)
-      join.promise(promised, :nothing_yet)
-      join.settle()
-    }
-    :one_to_one(join) => {
-      join.add_left(item)
-      join.promise(promised, :nothing_yet)
-      join.settle()
-    }
-  }
+  @kind.add_left(Item { key, time, value })
+  @kind.advance(@left_lag.implied_promise(), :nothing_yet)
 }
 
 // Adds an item of the right stream, and returns the answers that this makes certain, including by
@@ -241,25 +224,8 @@ pub fn Join.add_right(edit self, take key: K, time: Moment, take value: R) -> Li
   spec earlier = @state().rights.seen
   @right_lag.record(time)
   proof @right_lag.speaks_for_all(earlier + [added], (old self).right_promise())
-  promised = @right_lag.promise()
-  item = Item { key, time, value }
-  match edit @kind {
-    :all_pairs(join) => {
-      join.add_right(item)
-      join.promise(:nothing_yet, promised)
-      join.settle()
-    }
-    :nearest(join) => {
-      join.add_right(item)
-      join.promise(:nothing_yet, promised)
-      join.settle()
-    }
-    :one_to_one(join) => {
-      join.add_right(item)
-      join.promise(:nothing_yet, promised)
-      join.settle()
-    }
-  }
+  @kind.add_right(Item { key, time, value })
+  @kind.advance(:nothing_yet, @right_lag.implied_promise())
 }
 
 // Promises that no more left items will be older than `earliest`, whatever their key, and returns
@@ -272,7 +238,7 @@ pub fn Join.promise_left(edit self, earliest: Moment) -> List<Outcome<K, L, R>> 
       == (may_bring((old self).left_promise(), time) and time >= earliest.micros())
   }
 
-  @promise(:nothing_before(earliest), :nothing_yet)
+  @kind.advance(:nothing_before(earliest), :nothing_yet)
 }
 
 // Makes the same promise as `promise_left`, for the right stream.
@@ -284,7 +250,7 @@ pub fn Join.promise_right(edit self, earliest: Moment) -> List<Outcome<K, L, R>>
       == (may_bring((old self).right_promise(), time) and time >= earliest.micros())
   }
 
-  @promise(:nothing_yet, :nothing_before(earliest))
+  @kind.advance(:nothing_yet, :nothing_before(earliest))
 }
 
 // Says how much older a left item may be than the newest that the stream has brought, whatever
@@ -302,7 +268,7 @@ pub fn Join.set_left_lag(edit self, lag: Duration) -> List<Outcome<K, L, R>> {
 
   @left_lag.set(lag)
   proof @left_lag.speaks_for_all(@state().lefts.seen, @left_promise())
-  @promise(@left_lag.promise(), :nothing_yet)
+  @kind.advance(@left_lag.implied_promise(), :nothing_yet)
 }
 
 // Does the same as `set_left_lag`, for the right stream.
@@ -314,7 +280,7 @@ pub fn Join.set_right_lag(edit self, lag: Duration) -> List<Outcome<K, L, R>> {
 
   @right_lag.set(lag)
   proof @right_lag.speaks_for_all(@state().rights.seen, @right_promise())
-  @promise(:nothing_yet, @right_lag.promise())
+  @kind.advance(:nothing_yet, @right_lag.implied_promise())
 }
 
 // Promises that there are no more left items, and returns the answers that this makes certain.
@@ -323,7 +289,7 @@ pub fn Join.end_left(edit self) -> List<Outcome<K, L, R>> {
   claim @are_final(result)
   claim @left_promise() == :ended and @right_promise() == (old self).right_promise()
 
-  @promise(:ended, :nothing_yet)
+  @kind.advance(:ended, :nothing_yet)
 }
 
 // Promises that there are no more right items, and returns the answers that this makes certain.
@@ -332,7 +298,7 @@ pub fn Join.end_right(edit self) -> List<Outcome<K, L, R>> {
   claim @are_final(result)
   claim @right_promise() == :ended and @left_promise() == (old self).left_promise()
 
-  @promise(:nothing_yet, :ended)
+  @kind.advance(:nothing_yet, :ended)
 }
 
 // Ends both streams, and returns all the answers that are still owed.
@@ -369,20 +335,30 @@ fn refuse_if_late(time: Moment, promise: Promise) fails Late {
   if has_passed(promise, time.micros()) { fail Late { time, promise } }
 }
 
-fn Join.promise(edit self, left: Promise, right: Promise) -> List<Outcome<K, L, R>> {
-  match edit @kind {
-    :all_pairs(join) => {
-      join.promise(left, right)
-      join.settle()
-    }
-    :nearest(join) => {
-      join.promise(left, right)
-      join.settle()
-    }
-    :one_to_one(join) => {
-      join.promise(left, right)
-      join.settle()
-    }
+// An add leaves its answers pending, so each one has to be followed by `advance`.
+fn Kind.add_left(edit self, take item: Item<K, L>) {
+  match edit self {
+    :all_pairs(join) => join.add_left(item)
+    :nearest(join) => join.add_left(item)
+    :one_to_one(join) => join.add_left(item)
+  }
+}
+
+fn Kind.add_right(edit self, take item: Item<K, R>) {
+  match edit self {
+    :all_pairs(join) => join.add_right(item)
+    :nearest(join) => join.add_right(item)
+    :one_to_one(join) => join.add_right(item)
+  }
+}
+
+// Adds to what each stream has promised, and returns the answers that have become certain. Each
+// `advance` is inline, so that a stream which promises nothing new costs nothing.
+inline fn Kind.advance(edit self, left: Promise, right: Promise) -> List<Outcome<K, L, R>> {
+  match edit self {
+    :all_pairs(join) => join.advance(left, right)
+    :nearest(join) => join.advance(left, right)
+    :one_to_one(join) => join.advance(left, right)
   }
 }
 

@@ -45,8 +45,6 @@ pub fn AllPairs.new(gap: Gap) -> AllPairs<K, L, R> {
   AllPairs { state: State.new(gap) }
 }
 
-pub fn AllPairs.promise(edit self, left: Promise, right: Promise) { @state.promise(left, right) }
-
 // Adds a left item, and reports the pairs that it makes.
 pub fn AllPairs.add_left(edit self, take item: Item<K, L>) {
   require not has_passed(@state.left_promise, item.time.micros())
@@ -123,15 +121,17 @@ pub fn AllPairs.add_right(edit self, take item: Item<K, R>) {
   }
 }
 
-// Releases each item that can't get another partner, and returns the answers since the last call.
-pub fn AllPairs.settle(edit self) -> List<Outcome<K, L, R>> {
-  claim @state.has_same_input(old @state) and @is_settled()
+// Takes the streams' new promises, and releases each item that can't get another partner. Returns
+// the answers since the last call.
+pub inline fn AllPairs.advance(edit self, left: Promise, right: Promise) -> List<Outcome<K, L, R>> {
+  claim @state.only_gained_promises(old @state, left, right) and @is_settled()
   claim @state.has_delivered(old @state, result)
   claim @has_given_what_is_certain()
   claim @is_complete_if_ended()
 
   claim every outcome in @state.outbox.outcomes { @is_final(outcome) }
 
+  @state.record_promises(left, right)
   @release_lefts()
   @release_rights()
   outcomes = @state.deliver()

@@ -18,7 +18,7 @@ pub fn Lag.set(edit self, length: Duration) { @length = length }
 pub fn Lag.record(edit self, time: Moment) { @newest = max(@newest else time, time) }
 
 // What the lag promises now. After it's made longer, that's less than it has promised before.
-pub fn Lag.promise(self) -> Promise {
+pub fn Lag.implied_promise(self) -> Promise {
   (some(newest), some(length)) = (@newest, @length) else return :nothing_yet
 
   // This stops at the first Moment, which does no harm, since no item can be older.
@@ -59,5 +59,5 @@ pub spec fn follows_lag<K, V>(
 // Only the newest item counts, since whatever is too far behind another is too far behind that one.
 pub proof fn Lag.speaks_for_all<K, V>(self, items: [Item<K, V>], was: Promise) {
   require is_newest(@newest, items)
-  claim follows_lag(stronger(was, @promise()), was, @length, items)
+  claim follows_lag(stronger(was, @implied_promise()), was, @length, items)
 }

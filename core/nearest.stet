@@ -43,8 +43,6 @@ pub fn Nearest.new(gap: Gap, take precedes: fn(R, R) -> Bool) -> Nearest<K, L, R
   Nearest { state: State.new(gap), tie_break: TieBreak { precedes } }
 }
 
-pub fn Nearest.promise(edit self, left: Promise, right: Promise) { @state.promise(left, right) }
-
 pub fn Nearest.add_left(edit self, take item: Item<K, L>) {
   require not has_passed(@state.left_promise, item.time.micros())
   claim @state.only_gained_left(old @state, old item)
@@ -95,15 +93,17 @@ fn Nearest.admit_right(edit self, take item: Item<K, R>) -> Id? {
   if is_better { id } else { none }
 }
 
-// Answers each left item that can't get a better partner, and releases each right item that can't
-// be chosen any more. Returns the answers since the last call.
-pub fn Nearest.settle(edit self) -> List<Outcome<K, L, R>> {
-  claim @state.has_same_input(old @state)
+// Takes the streams' new promises. It then answers each left item that can't get a better partner,
+// and releases each right item that can't be chosen any more. Returns the answers since the last
+// call.
+pub inline fn Nearest.advance(edit self, left: Promise, right: Promise) -> List<Outcome<K, L, R>> {
+  claim @state.only_gained_promises(old @state, left, right)
   claim @state.has_delivered(old @state, result)
   claim every outcome in @state.outbox.outcomes { @is_final(outcome) }
   claim if (old self).is_on_time() { @is_settled() and @has_given_what_is_certain() }
   claim if (old self).is_on_time() { @is_complete_if_ended() }
 
+  @state.record_promises(left, right)
   @answer_lefts()
   @review_rights()
   outcomes = @state.deliver()

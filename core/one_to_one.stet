@@ -62,8 +62,6 @@ pub fn OneToOne.new(
   }
 }
 
-pub fn OneToOne.promise(edit self, left: Promise, right: Promise) { @state.promise(left, right) }
-
 pub fn OneToOne.add_left(edit self, take item: Item<K, L>) {
   require not has_passed(@state.left_promise, item.time.micros())
   claim @state.only_gained_left(old @state, old item)
@@ -93,13 +91,16 @@ pub fn OneToOne.add_right(edit self, take item: Item<K, R>) {
   proof @keeps_other_keys_on_time(old self, key)
 }
 
-// Reviews each item that's due, and returns the answers since the last call.
-pub fn OneToOne.settle(edit self) -> List<Outcome<K, L, R>> {
-  claim @state.has_same_input(old @state) and @state.has_delivered(old @state, result)
+// Takes the streams' new promises, and reviews each item that's due. Returns the answers since the
+// last call.
+pub inline fn OneToOne.advance(edit self, left: Promise, right: Promise) -> List<Outcome<K, L, R>> {
+  claim @state.only_gained_promises(old @state, left, right)
+    and @state.has_delivered(old @state, result)
   claim every outcome in @state.outbox.outcomes { @is_final(outcome) }
   claim if (old self).is_on_time() { @is_settled() and @has_given_what_is_certain() }
   claim if (old self).is_on_time() { @is_complete_if_ended() }
 
+  @state.record_promises(left, right)
   @review_all_due()
   outcomes = @state.deliver()
   proof @gives_only_final_outcomes()

@@ -27,7 +27,7 @@ pub fn State.new(gap: Gap) -> State<K, L, R> {
 }
 
 // Adds to what each stream has promised.
-pub fn State.promise(edit self, left: Promise, right: Promise) {
+pub fn State.record_promises(edit self, left: Promise, right: Promise) {
   @left_promise = stronger(@left_promise, left)
   @right_promise = stronger(@right_promise, right)
 }
@@ -225,6 +225,18 @@ pub spec fn State.has_same_pairs(self, was: State<K, L, R>) -> Bool {
 // Whether these are all the answers that have been delivered since then, and none is pending.
 pub spec fn State.has_delivered(self, was: State<K, L, R>, outcomes: [Outcome<K, L, R>]) -> Bool {
   identical(@outbox.delivered, was.outbox.delivered + outcomes) and @outbox.pending.is_empty()
+}
+
+pub spec fn State.only_gained_promises(
+  self,
+  was: State<K, L, R>,
+  left: Promise,
+  right: Promise,
+) -> Bool {
+  @gap == was.gap
+    and @has_same_items(was)
+    and @left_promise == stronger(was.left_promise, left)
+    and @right_promise == stronger(was.right_promise, right)
 }
 
 pub spec fn State.only_gained_left(self, was: State<K, L, R>, item: Item<K, L>) -> Bool {
