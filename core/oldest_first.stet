@@ -49,6 +49,8 @@ pub proof fn places_follow_order<K, V: Owned>(
 
   prove every c: Int {
     if goes_before(tie_break, items, c, a) { goes_before(tie_break, items, c, b) }
+  } by {
+    goes_before_is_transitive(tie_break, items, c, a, b)
   }
 
   counts_more(
@@ -57,6 +59,26 @@ pub proof fn places_follow_order<K, V: Owned>(
     c => goes_before(tie_break, items, c, a),
     c => goes_before(tie_break, items, c, b),
   )
+}
+
+proof fn goes_before_is_transitive<K, V: Owned>(
+  tie_break: TieBreak<V>,
+  items: [Item<K, V>],
+  a: Int,
+  b: Int,
+  c: Int,
+) {
+  require can_sort(tie_break)
+  require goes_before(tie_break, items, a, b) and goes_before(tie_break, items, b, c)
+  claim goes_before(tie_break, items, a, c)
+
+  unfold can_sort(tie_break)
+  (x, y, z) = (items[a].value, items[b].value, items[c].value)
+  prove if tie_break.precedes(x, y) { tie_break.precedes(x, z) or tie_break.precedes(z, y) }
+  prove if tie_break.precedes(y, z) { tie_break.precedes(y, x) or tie_break.precedes(x, z) }
+  prove if tie_break.precedes(z, x) { tie_break.precedes(z, y) or tie_break.precedes(y, x) }
+  prove not (tie_break.precedes(x, y) and tie_break.precedes(y, x))
+  prove not (tie_break.precedes(y, z) and tie_break.precedes(z, y))
 }
 
 proof fn counts_more(ids: [Int], extra: Int, few: fn(Int) -> Bool, many: fn(Int) -> Bool) {
