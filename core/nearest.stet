@@ -157,40 +157,8 @@ fn Nearest.answer_left(edit self, id: Id) {
   best = @best_partner(key, left.time)
   if best is some(partner) { @state.pair(id, partner) }
   @state.release_left(id)
-
-  // The type's claims hold again, since no choice has changed and one less left item is waiting.
-  prove @state.has_same_input(old @state)
-  prove every k: K {
-    every t: Int { not @is_waiting(k, t) or (old self).is_waiting(k, t) }
-  }
-
-  prove @keeps_the_best()
-  prove @holds_no_twins()
-  prove @has_no_early_deadline()
-  prove @has_paired_its_choices()
-
-  // Only its partner and its own key's left items may no longer be on time.
-  prove every other, entry in old @state.lefts.held {
-    other == id
-      or (@state.lefts.held.get(other) is some(now)
-        and identical(now.item, entry.item)
-        and now.deadline == entry.deadline)
-  }
-
-  prove every other: K {
-    every time: Int {
-      if other != key and (old self).is_due_by(other, time) { @is_due_by(other, time) }
-    }
-  }
-
-  prove every other: Id {
-    if other != best and (old self).right_is_on_time(other) { @right_is_on_time(other) }
-  }
-
-  prove every other: K {
-    if other != key and (old self).lefts_are_on_time(other) { @lefts_are_on_time(other) }
-  }
-
+  proof answer_keeps_claims(old self, @state, id, best)
+  proof @delays_only_partner_and_key(old self, id, best)
   if best is some(partner) { @review_right(partner) }
   @update_earliest_left(key)
 }

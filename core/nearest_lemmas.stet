@@ -261,3 +261,62 @@ proof fn Nearest.makes_way_for(self, item: Item<K, R>) {
         == @choice(left.key, left.time.micros())
   }
 }
+
+// The type's claims hold again, since no choice has changed and one less left item is waiting. This
+// takes the new state and not the new join, which can't be passed until its claims hold.
+proof fn answer_keeps_claims<K: Key + Ordered + Copy + Owned, L: Copy + Owned, R: Copy + Owned>(
+  was: Nearest<K, L, R>,
+  state: State<K, L, R>,
+  id: Id,
+  best: Id?,
+) {
+  require was.state.lefts.held.get(id) is some(entry) and entry.is_due(was.state.right_promise)
+  require was.is_answered_in(state, id, best)
+
+  spec now = Nearest { ..was, state }
+
+  claim now.keeps_the_best() and now.holds_no_twins()
+  claim now.has_no_early_deadline() and now.has_paired_its_choices()
+
+  prove every key: K {
+    every time: Int { not now.is_waiting(key, time) or was.is_waiting(key, time) }
+  }
+}
+
+// Once a left item is answered, only its partner and its own key's left items may not be on time.
+proof fn Nearest.delays_only_partner_and_key(self, was: Nearest<K, L, R>, id: Id, best: Id?) {
+  require was.is_answered_in(@state, id, best) and identical(@tie_break, was.tie_break)
+
+  spec key = was.state.lefts.seen[id].key
+
+  claim every other: Id {
+    if other != best and was.right_is_on_time(other) { @right_is_on_time(other) }
+  }
+
+  claim every other: K {
+    if other != key and was.lefts_are_on_time(other) { @lefts_are_on_time(other) }
+  }
+
+  prove every other, entry in was.state.lefts.held {
+    other == id
+      or (@state.lefts.held.get(other) is some(now)
+        and identical(now.item, entry.item)
+        and now.deadline == entry.deadline)
+  }
+
+  prove every other: K {
+    every time: Int {
+      if other != key and was.is_due_by(other, time) { @is_due_by(other, time) }
+    }
+  }
+
+  prove every right: Int {
+    if right != best and was.is_chosen_by_held(right) { @is_chosen_by_held(right) }
+  }
+
+  prove every other, entry in @state.lefts.held {
+    identical(was.state.lefts.held.get(other), some(entry))
+      and @last_chance(entry.item.key, entry.item.time)
+        == was.last_chance(entry.item.key, entry.item.time)
+  }
+}

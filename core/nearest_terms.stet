@@ -230,6 +230,23 @@ spec fn Nearest.has_admitted(self, was: Nearest<K, L, R>) -> Bool {
     }
 }
 
+// Whether the only change in a later state is that a left item has left, paired with its choice if
+// it has one.
+spec fn Nearest.is_answered_in(self, later: State<K, L, R>, id: Id, best: Id?) -> Bool {
+  @state.lefts.held.get(id) is some(entry)
+    and best == @choice(entry.item.key, entry.item.time.micros())
+    and later.has_same_input(@state)
+    and not later.lefts.held.has(id)
+    and later.lefts.differs_only_at(@state.lefts, id)
+    and later.rights.holds_same(@state.rights)
+    and every left: Int {
+      every right: Int {
+        later.times_paired(left, right)
+          == @state.times_paired(left, right) + once_if(left == id and right == best)
+      }
+    }
+}
+
 // Whether these are the held items with this key that are just before and just after a time.
 spec fn are_neighbors<K: Key + Ordered + Copy + Owned, R: Owned>(
   rights: Shelf<K, R>,
