@@ -262,54 +262,10 @@ fn OneToOne.pair_heads(edit self, left_head: Id, right_head: Id) {
   right = @right_queues.take_first(@state.rights, right_head)
   proof leads_its_key(@left_queues.tie_break, @state.lefts, left_head, left)
   proof leads_its_key(@right_queues.tie_break, @state.rights, right_head, right)
-  prove @can_pair(left, right) and @is_past(left, right)
   @state.pair(left, right)
   @state.release_left(left)
   @state.release_right(right)
-  proof @left_queues.agrees_after_release(old @state.lefts, left, @state.lefts)
-  proof @right_queues.agrees_after_release(old @state.rights, right, @state.rights)
-
-  // The type's claims hold again, since the only change is one more pair, whose items have left.
-  prove @state.has_same_input(old @state)
-  prove @state.lefts.differs_only_at(old @state.lefts, left)
-  prove @state.rights.differs_only_at(old @state.rights, right)
-  prove every a: Int {
-    every b: Int {
-      @state.times_paired(a, b)
-        == (old @state).times_paired(a, b) + once_if(a == left and b == right)
-    }
-  }
-
-  prove @lefts_have_deadlines() by { unfold (old self).lefts_have_deadlines() }
-  prove @rights_have_deadlines() by { unfold (old self).rights_have_deadlines() }
-  prove @pairs_each_item_once()
-  prove every item in @state.lefts.seen {
-    if holds_none_before(old @state.lefts, item) { holds_none_before(@state.lefts, item) }
-  }
-
-  prove every item in @state.rights.seen {
-    if holds_none_before(old @state.rights, item) { holds_none_before(@state.rights, item) }
-  }
-
-  prove @pairs_only_heads() by { unfold (old self).pairs_only_heads() }
-
-  // Each of the two was ahead of the other's remaining candidates, so none of those was skipped.
-  prove every a: Int {
-    every b: Int {
-      if (old self).is_decided(a, b) { @is_decided(a, b) }
-    }
-  }
-
-  prove @state.times_paired(left, right) > 0
-  prove every b: Int {
-    if (old self).are_candidates(left, b) { @is_decided(left, b) }
-  }
-
-  prove every a: Int {
-    if (old self).are_candidates(a, right) { @is_decided(a, right) }
-  }
-
-  prove @skips_nobody() by { unfold (old self).skips_nobody() }
+  proof pair_keeps_claims(old self, @state, @left_queues, @right_queues, left, right)
 }
 
 fn OneToOne.held_count(self) -> Int { @state.lefts.held.size + @state.rights.held.size }

@@ -202,12 +202,76 @@ proof fn leads_its_key<K: Key + Ordered + Copy + Owned, V: Owned>(
     }
   }
 
-  claim holds_none_before(shelf, shelf.seen[first])
-  claim every id, other in shelf.seen {
-    if id != first and shelf.held.has(id) and other.key == item.key {
-      is_ahead(tie_break, shelf.seen, first, id)
+  claim is_next_in_turn(tie_break, shelf, first)
+}
+
+// The type's claims hold again, since the only change is one more pair, whose items have left. This
+// takes the new join's fields, since the join itself can't be passed until its claims hold.
+proof fn pair_keeps_claims<K: Key + Ordered + Copy + Owned, L: Copy + Owned, R: Copy + Owned>(
+  was: OneToOne<K, L, R>,
+  state: State<K, L, R>,
+  left_queues: TieQueues<K, L>,
+  right_queues: TieQueues<K, R>,
+  left: Id,
+  right: Id,
+) {
+  require was.are_candidates(left, right) and was.is_past(left, right)
+  require is_next_in_turn(was.left_queues.tie_break, was.state.lefts, left)
+  require is_next_in_turn(was.right_queues.tie_break, was.state.rights, right)
+  require was.is_paired_in(state, left, right)
+  require identical(left_queues.tie_break, was.left_queues.tie_break)
+  require identical(right_queues.tie_break, was.right_queues.tie_break)
+  require left_queues.agrees_with(was.state.lefts, left)
+  require right_queues.agrees_with(was.state.rights, right)
+  require left_queues.is_closed_by(state.left_promise)
+  require right_queues.is_closed_by(state.right_promise)
+
+  spec now = OneToOne { state, left_queues, right_queues }
+
+  claim now.pairs_each_item_once() and now.pairs_only_heads()
+  claim now.gives_up_on_none_too_soon() and now.skips_nobody()
+  claim now.lefts_have_deadlines() and now.rights_have_deadlines()
+  claim left_queues.agrees_with(state.lefts, none) and right_queues.agrees_with(state.rights, none)
+
+  prove every a: Int {
+    every b: Int {
+      state.times_paired(a, b) == was.state.times_paired(a, b) + once_if(a == left and b == right)
     }
   }
+
+  left_queues.agrees_after_release(was.state.lefts, left, state.lefts)
+  right_queues.agrees_after_release(was.state.rights, right, state.rights)
+  prove now.lefts_have_deadlines() by { unfold was.lefts_have_deadlines() }
+  prove now.rights_have_deadlines() by { unfold was.rights_have_deadlines() }
+  prove now.gives_up_on_none_too_soon() by { unfold was.gives_up_on_none_too_soon() }
+  prove now.pairs_each_item_once() by { unfold was.pairs_each_item_once() }
+  prove every item in state.lefts.seen {
+    if holds_none_before(was.state.lefts, item) { holds_none_before(state.lefts, item) }
+  }
+
+  prove every item in state.rights.seen {
+    if holds_none_before(was.state.rights, item) { holds_none_before(state.rights, item) }
+  }
+
+  prove now.pairs_only_heads() by { unfold was.pairs_only_heads() }
+
+  // Each of the two was ahead of the other's remaining candidates, so none of those was skipped.
+  prove every a: Int {
+    every b: Int {
+      if was.is_decided(a, b) { now.is_decided(a, b) }
+    }
+  }
+
+  prove state.times_paired(left, right) > 0
+  prove every b: Int {
+    if was.are_candidates(left, b) { now.is_decided(left, b) }
+  }
+
+  prove every a: Int {
+    if was.are_candidates(a, right) { now.is_decided(a, right) }
+  }
+
+  prove now.skips_nobody() by { unfold was.skips_nobody() }
 }
 
 proof fn OneToOne.gives_only_final_outcomes(self) {

@@ -268,6 +268,34 @@ spec fn OneToOne.are_heads(self, left: Id, right: Id) -> Bool {
     and @state.rights.is_first_in(@state.lefts.seen[left].key, all_time, right)
 }
 
+// Whether a held item goes before all the others that are held with its key.
+spec fn is_next_in_turn<K: Key + Ordered + Copy + Owned, V: Owned>(
+  tie_break: TieBreak<V>,
+  shelf: Shelf<K, V>,
+  first: Id,
+) -> Bool {
+  shelf.held.has(first)
+    and holds_none_before(shelf, shelf.seen[first])
+    and every id, other in shelf.seen {
+      if id != first and shelf.held.has(id) and other.key == shelf.seen[first].key {
+        is_ahead(tie_break, shelf.seen, first, id)
+      }
+    }
+}
+
+// Whether the only change in a later state is one more pair, whose items have left.
+spec fn OneToOne.is_paired_in(self, later: State<K, L, R>, left: Id, right: Id) -> Bool {
+  later.has_same_input(@state)
+    and not later.lefts.held.has(left)
+    and not later.rights.held.has(right)
+    and later.lefts.differs_only_at(@state.lefts, left)
+    and later.rights.differs_only_at(@state.rights, right)
+    and every answer: Answer {
+      later.outbox.times(answer)
+        == @state.outbox.times(answer) + once_if(answer == :pair(left, right))
+    }
+}
+
 // Whether only this key's items have been answered or given deadlines since then.
 spec fn OneToOne.only_changed_key(self, was: OneToOne<K, L, R>, key: K) -> Bool {
   @state.has_same_input(was.state)
