@@ -147,13 +147,7 @@ fn OneToOne.review_left(edit self, id: Id) {
     @give_up_left(id)
   } else {
     @state.set_left_deadline(id, if has_passed(@state.right_promise, last) { none } else { last })
-    proof @left_queues.agrees_after_new_deadline(old @state.lefts, @state.lefts)
-    prove @state.lefts.due_count(@state.right_promise)
-      < (old @state).lefts.due_count(@state.right_promise)
-    prove @state.left_has_chance(@state.lefts.seen[id])
-      or @state.left_has_partner(@state.lefts.seen[id])
-    prove @lefts_have_deadlines() by { unfold (old self).lefts_have_deadlines() }
-    prove @rights_have_deadlines() by { unfold (old self).rights_have_deadlines() }
+    proof left_deadline_keeps_claims(old self, @state, id)
   }
 
   @answer_heads(key)
@@ -171,13 +165,7 @@ fn OneToOne.review_right(edit self, id: Id) {
     @give_up_right(id)
   } else {
     @state.set_right_deadline(id, if has_passed(@state.left_promise, last) { none } else { last })
-    proof @right_queues.agrees_after_new_deadline(old @state.rights, @state.rights)
-    prove @state.rights.due_count(@state.left_promise)
-      < (old @state).rights.due_count(@state.left_promise)
-    prove @state.right_has_chance(@state.rights.seen[id])
-      or @state.right_has_partner(@state.rights.seen[id])
-    prove @rights_have_deadlines() by { unfold (old self).rights_have_deadlines() }
-    prove @lefts_have_deadlines() by { unfold (old self).lefts_have_deadlines() }
+    proof right_deadline_keeps_claims(old self, @state, id)
   }
 
   @answer_heads(key)
@@ -232,18 +220,12 @@ fn OneToOne.pair_if_certain(edit self, left: Id, right: Id) -> Bool {
   right_time = @state.rights.item(right).time
   if not has_passed(@state.right_promise, right_time.micros()) {
     @state.set_left_deadline(left, right_time.micros())
-    prove @state.lefts.seen[left].key == key
-    prove differs_only_for(@state.lefts, old @state.lefts, key)
-    prove @due_count() <= (old self).due_count()
-    proof @left_queues.agrees_after_new_deadline(old @state.lefts, @state.lefts)
+    proof left_deadline_keeps_claims(old self, @state, left)
     proof @is_on_time_if_heads_are(key, left, right)
     false
   } else if not has_passed(@state.left_promise, left_time.micros()) {
     @state.set_right_deadline(right, left_time.micros())
-    prove @state.rights.seen[right].key == key
-    prove differs_only_for(@state.rights, old @state.rights, key)
-    prove @due_count() <= (old self).due_count()
-    proof @right_queues.agrees_after_new_deadline(old @state.rights, @state.rights)
+    proof right_deadline_keeps_claims(old self, @state, right)
     proof @is_on_time_if_heads_are(key, left, right)
     false
   } else {

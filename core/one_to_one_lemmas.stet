@@ -1,4 +1,7 @@
 // The longer steps in the one-to-one join's proofs.
+//
+// A join can't be passed to a lemma while its claims are broken. So the lemmas that restore them
+// take the join as it was, and the fields that have changed.
 
 part of one_to_one
 
@@ -205,8 +208,74 @@ proof fn leads_its_key<K: Key + Ordered + Copy + Owned, V: Owned>(
   claim is_next_in_turn(tie_break, shelf, first)
 }
 
-// The type's claims hold again, since the only change is one more pair, whose items have left. This
-// takes the new join's fields, since the join itself can't be passed until its claims hold.
+// The type's claims hold again after an item that may still pair gets a new deadline, if that's no
+// later than its last chance.
+proof fn left_deadline_keeps_claims<K: Key + Ordered + Copy + Owned, L: Copy + Owned, R: Copy + Owned>(
+  was: OneToOne<K, L, R>,
+  state: State<K, L, R>,
+  id: Id,
+) {
+  require was.state.lefts.held.has(id) and was.left_may_pair(id)
+  require state.has_same_input(was.state) and identical(state.outbox, was.state.outbox)
+  require state.lefts.differs_only_at(was.state.lefts, id)
+  require identical(state.rights, was.state.rights)
+  require state.lefts.held.get(id) is some(entry) and match entry.deadline {
+    some(time) => time <= entry.item.time.micros() + state.gap.most.micros()
+    none => not state.left_has_chance(entry.item)
+  }
+
+  spec now = OneToOne { ..was, state }
+
+  claim now.lefts_have_deadlines() and now.rights_have_deadlines()
+  claim now.only_changed_key(was, was.state.lefts.seen[id].key)
+  claim was.left_queues.agrees_with(state.lefts, none)
+  claim now.pairs_each_item_once() and now.pairs_only_heads()
+  claim now.gives_up_on_none_too_soon() and now.skips_nobody()
+
+  was.left_queues.agrees_after_new_deadline(was.state.lefts, state.lefts)
+  prove state.left_has_chance(state.lefts.seen[id]) or state.left_has_partner(state.lefts.seen[id])
+  prove now.lefts_have_deadlines() by { unfold was.lefts_have_deadlines() }
+  prove now.rights_have_deadlines() by { unfold was.rights_have_deadlines() }
+  prove now.pairs_each_item_once() by { unfold was.pairs_each_item_once() }
+  prove now.pairs_only_heads() by { unfold was.pairs_only_heads() }
+  prove now.gives_up_on_none_too_soon() by { unfold was.gives_up_on_none_too_soon() }
+  prove now.skips_nobody() by { unfold was.skips_nobody() }
+}
+
+proof fn right_deadline_keeps_claims<K: Key + Ordered + Copy + Owned, L: Copy + Owned, R: Copy + Owned>(
+  was: OneToOne<K, L, R>,
+  state: State<K, L, R>,
+  id: Id,
+) {
+  require was.state.rights.held.has(id) and was.right_may_pair(id)
+  require state.has_same_input(was.state) and identical(state.outbox, was.state.outbox)
+  require state.rights.differs_only_at(was.state.rights, id)
+  require identical(state.lefts, was.state.lefts)
+  require state.rights.held.get(id) is some(entry) and match entry.deadline {
+    some(time) => time <= entry.item.time.micros() - state.gap.least.micros()
+    none => not state.right_has_chance(entry.item)
+  }
+
+  spec now = OneToOne { ..was, state }
+
+  claim now.lefts_have_deadlines() and now.rights_have_deadlines()
+  claim now.only_changed_key(was, was.state.rights.seen[id].key)
+  claim was.right_queues.agrees_with(state.rights, none)
+  claim now.pairs_each_item_once() and now.pairs_only_heads()
+  claim now.gives_up_on_none_too_soon() and now.skips_nobody()
+
+  was.right_queues.agrees_after_new_deadline(was.state.rights, state.rights)
+  prove state.right_has_chance(state.rights.seen[id])
+    or state.right_has_partner(state.rights.seen[id])
+  prove now.rights_have_deadlines() by { unfold was.rights_have_deadlines() }
+  prove now.lefts_have_deadlines() by { unfold was.lefts_have_deadlines() }
+  prove now.pairs_each_item_once() by { unfold was.pairs_each_item_once() }
+  prove now.pairs_only_heads() by { unfold was.pairs_only_heads() }
+  prove now.gives_up_on_none_too_soon() by { unfold was.gives_up_on_none_too_soon() }
+  prove now.skips_nobody() by { unfold was.skips_nobody() }
+}
+
+// The type's claims hold again, since the only change is one more pair, whose items have left.
 proof fn pair_keeps_claims<K: Key + Ordered + Copy + Owned, L: Copy + Owned, R: Copy + Owned>(
   was: OneToOne<K, L, R>,
   state: State<K, L, R>,
