@@ -335,8 +335,9 @@ fn refuse_if_late(time: Moment, promise: Promise) fails Late {
   if has_passed(promise, time.micros()) { fail Late { time, promise } }
 }
 
-// An add leaves its answers pending, so each one has to be followed by `advance`.
-fn Kind.add_left(edit self, take item: Item<K, L>) {
+// An add leaves its answers pending, so it has to be followed by `advance`. Both adds are inline,
+// since only their callers know that the item isn't late.
+inline fn Kind.add_left(edit self, take item: Item<K, L>) {
   match edit self {
     :all_pairs(join) => join.add_left(item)
     :nearest(join) => join.add_left(item)
@@ -344,7 +345,7 @@ fn Kind.add_left(edit self, take item: Item<K, L>) {
   }
 }
 
-fn Kind.add_right(edit self, take item: Item<K, R>) {
+inline fn Kind.add_right(edit self, take item: Item<K, R>) {
   match edit self {
     :all_pairs(join) => join.add_right(item)
     :nearest(join) => join.add_right(item)
