@@ -312,6 +312,16 @@ proof fn Nearest.delays_only_partner_and_key(self, was: Nearest<K, L, R>, id: Id
 
   prove every right: Int {
     if right != best and was.is_chosen_by_held(right) { @is_chosen_by_held(right) }
+  } by {
+    prove every other, entry in was.state.lefts.held {
+      if was.choice(entry.item.key, entry.item.time.micros()) == right { @is_chosen_by_held(right) }
+    } by {
+      prove other != id
+      prove identical(@state.lefts.held.get(other), some(entry))
+      prove identical(@state.rights.seen, was.state.rights.seen) and @state.gap == was.state.gap
+      prove @choice(entry.item.key, entry.item.time.micros()) == right
+      @held_item_chooses(other, entry.item, right)
+    }
   }
 
   prove every other, entry in @state.lefts.held {
@@ -319,4 +329,11 @@ proof fn Nearest.delays_only_partner_and_key(self, was: Nearest<K, L, R>, id: Id
       and @last_chance(entry.item.key, entry.item.time)
         == was.last_chance(entry.item.key, entry.item.time)
   }
+}
+
+// A left item that's held is a reason to hold its choice.
+proof fn Nearest.held_item_chooses(self, id: Id, left: Item<K, L>, right: Int) {
+  require @state.lefts.held.get(id) is some(entry) and identical(entry.item, left)
+  require @choice(left.key, left.time.micros()) == right
+  claim @is_chosen_by_held(right)
 }
