@@ -221,8 +221,10 @@ proof fn AllPairs.gives_what_is_certain(self) {
   require @is_settled()
   claim @has_given_what_is_certain()
 
-  // On each side, an item that has left without a pair has been reported unmatched.
+  // A left item that's been released without a pair has been reported unmatched.
   unfold @state.accounts_for_lefts()
+
+  // So has such a right item.
   unfold @state.accounts_for_rights()
 }
 

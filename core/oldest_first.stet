@@ -50,6 +50,7 @@ pub proof fn places_follow_order<K, V: Owned>(
   prove every c: Int {
     if goes_before(tie_break, items, c, a) { goes_before(tie_break, items, c, b) }
   } by {
+    // This is where the comparison has to be one that can sort.
     goes_before_is_transitive(tie_break, items, c, a, b)
   }
 

@@ -181,8 +181,10 @@ proof fn OneToOne.leaves_no_older_item(self) {
     }
   }
 
-  // The partner must have left in a pair, and a pair leaves nothing older behind.
+  // The partner must have left in a pair.
   unfold @skips_nobody()
+
+  // A pair leaves nothing older behind.
   unfold @pairs_only_heads()
 }
 
@@ -365,9 +367,7 @@ proof fn OneToOne.agrees_with_complete_join(self, left: Int, right: Int) {
   decreases @lists().left_place(left) + @lists().right_place(right)
 
   lists = @lists()
-  unfold lists.takes(left, right)
   unfold @pairs_each_item_once()
-  unfold @pairs_only_heads()
   if @state.times_paired(left, right) > 0 {
     prove every other in 0..lists.lefts.size {
       if lists.left_place(other) < lists.left_place(left) and @can_pair(other, right) {
@@ -385,7 +385,7 @@ proof fn OneToOne.agrees_with_complete_join(self, left: Int, right: Int) {
       @agrees_with_complete_join(left, other)
     }
   } else {
-    prove @is_decided(left, right) by { unfold @skips_nobody() }
+    prove @is_decided(left, right)
     prove every other: Int {
       if @state.times_paired(other, right) > 0
           and is_ahead(@left_queues.tie_break, lists.lefts, other, left) {
